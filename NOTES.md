@@ -1,0 +1,21 @@
+# Notes
+
+## Open questions
+- **Can the finest precision be recommended?** It can't depart from itself, so yes, when nothing
+  cheaper qualifies. The report then warns that nothing has confirmed it.
+- **What if the finest run overflows?** Nothing is recommended, even if a coarser run finished,
+  since there's nothing to compare its last steps with.
+- **What does the tolerance measure?** The distance between a star and the same star in the finest
+  run, in the input's unit of length, at the start and after every step. Velocities aren't compared.
+- **How long is a word?** The spec sets only the fractional bits. A word also has a sign, and a
+  number of integer bits that all the precisions share, so the cheapest has the fewest fractional
+  bits.
+
+## Rules that must always hold
+1. Running forward and then backward restores every starting bit.
+2. The impulses between two stars are exactly equal and opposite, so total momentum never changes.
+3. A precision that overflows is never recommended.
+4. A precision that strays beyond my tolerance, at any step, is never recommended, and I'm told the
+   first step at which it did.
+5. Of the precisions that are good enough, I'm given the cheapest.
+6. The report never credits a precision with a digit that it lost.
