@@ -1,0 +1,72 @@
+// Exact fractions. The user's numbers are kept as these, so that no float rounds them before a
+// precision does.
+import big { Integer }
+
+// A fraction isn't kept in lowest terms, so `==` doesn't compare values.
+pub data Fraction { numerator: Integer, denominator: Integer } where denominator.sign() > 0
+
+pub fn Fraction.whole(n: Int) -> Fraction {
+  Fraction { numerator: Integer.from_int(n), denominator: Integer.from_int(1) }
+}
+
+pub fn Fraction.sign(self) -> Int { @numerator.sign() }
+
+pub fn Fraction.times(self, other: Fraction) -> Fraction {
+  Fraction {
+    numerator: @numerator.mul(other.numerator),
+    denominator: @denominator.mul(other.denominator),
+  }
+}
+
+pub fn Fraction.over(self, divisor: Fraction) -> Fraction {
+  require divisor.sign() > 0
+
+  @times(Fraction { numerator: divisor.denominator, denominator: divisor.numerator })
+}
+
+// Returns this times 2^bits.
+pub fn Fraction.shifted(self, bits: Size) -> Fraction {
+  Fraction { numerator: @numerator.shl(bits), denominator: @denominator }
+}
+
+pub fn Fraction.rounded(self, rounding: Round) -> Integer {
+  @numerator.div_rounded(@denominator, rounding) else panic("a denominator is positive")
+}
+
+fn power_of_ten(exponent: Int) -> Fraction {
+  ten = Integer.from_int(10)
+  Fraction { numerator: ten.pow(max(exponent, 0)), denominator: ten.pow(max(-exponent, 0)) }
+}
+
+// Reads a number such as -1.25, .5 or 6.674e-11. The exponent has the same limit as the number of
+// digits, which it stands for.
+pub fn Fraction.parse(text: Str) -> Fraction? {
+  (mantissa, suffix) = text.cut(if text.has('E') { 'E' } else { 'e' })
+  exponent = try (suffix else "0").to_int()
+  if not (-big.max_decimal_digits <= exponent <= big.max_decimal_digits) { return none }
+
+  (whole, after_point) = mantissa.cut('.')
+  decimals = after_point else ""
+  if not decimals.bytes.all(byte => byte.is_digit()) { return none }
+  digits = try Integer.parse_decimal("{whole}{decimals}")
+  scale = power_of_ten(exponent - decimals.size)
+  Fraction { numerator: digits.mul(scale.numerator), denominator: scale.denominator }
+}
+
+// Writes the nearest decimal that has at most this many places.
+pub fn Fraction.to_decimal(self, places: Size) -> Text {
+  units = @times(power_of_ten(places)).rounded(:half_even)
+  digits = units.magnitude.decimal().pad_start(places + 1, '0')
+  point = digits.size - places
+  sign = if units.negative { "-" } else { "" }
+  "{sign}{digits[..point]}.{digits[point..]}0".without_trailing_zeros()
+}
+
+pub Fraction is Shown, FromText {
+  is_number = true
+  misfit = "must be a number, such as 0.25 or 1e-6"
+
+  // This is exact if the denominator is a power of ten, as it is in all that `read` returns.
+  fn text(self) -> Text { @to_decimal(@denominator.decimal().size) }
+  fn read(text: Str) -> Fraction? { Fraction.parse(text) }
+}
