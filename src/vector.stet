@@ -1,0 +1,53 @@
+// Vectors of exact integers. A position or a momentum is one, counted in units of its last bit.
+import big { Integer }
+import ./fraction { Fraction }
+
+pub data Vector { x: Integer, y: Integer, z: Integer }
+pub type Axis = x | y | z
+
+pub spec fn Vector.along(self, axis: Axis) -> Int {
+  match axis {
+    :x => @x.value()
+    :y => @y.value()
+    :z => @z.value()
+  }
+}
+
+pub fn Vector.of(x: Int, y: Int, z: Int) -> Vector {
+  Vector { x: Integer.from_int(x), y: Integer.from_int(y), z: Integer.from_int(z) }
+}
+
+pub fn Vector.plus(self, other: Vector) -> Vector {
+  claim every axis: Axis { result.along(axis) == @along(axis) + other.along(axis) }
+
+  Vector { x: @x.add(other.x), y: @y.add(other.y), z: @z.add(other.z) }
+}
+
+pub fn Vector.minus(self, other: Vector) -> Vector {
+  claim every axis: Axis { result.along(axis) == @along(axis) - other.along(axis) }
+
+  Vector { x: @x.sub(other.x), y: @y.sub(other.y), z: @z.sub(other.z) }
+}
+
+pub fn Vector.length_squared(self) -> Integer { @x.mul(@x).add(@y.mul(@y)).add(@z.mul(@z)) }
+
+// Multiplies exactly, and then rounds each component to the nearest integer. Ties go to the even
+// one, which favors no direction in space.
+pub fn Vector.scaled(self, factor: Fraction) -> Vector {
+  Vector { x: scale(@x, factor), y: scale(@y, factor), z: scale(@z, factor) }
+}
+
+fn scale(n: Integer, factor: Fraction) -> Integer {
+  n.mul(factor.numerator).div_rounded(factor.denominator, :half_even)
+    else panic("a denominator is positive")
+}
+
+pub spec fn total_along(vectors: [Vector], axis: Axis) -> Int {
+  vectors.sum(vector => vector.along(axis))
+}
+
+test "scaling rounds to the nearest, and a tie to even" {
+  quarter = Fraction.whole(1).over(Fraction.whole(4))
+  expect Vector.of(5, 7, -7).scaled(quarter) == Vector.of(1, 2, -2)
+  expect Vector.of(2, 6, -10).scaled(quarter) == Vector.of(0, 2, -2)
+}
