@@ -46,6 +46,17 @@ pub spec fn total_along(vectors: [Vector], axis: Axis) -> Int {
   vectors.sum(vector => vector.along(axis))
 }
 
+pub proof fn Vector.equals_by_value(self, other: Vector) {
+  require @along(:x) == other.along(:x),
+    @along(:y) == other.along(:y),
+    @along(:z) == other.along(:z)
+  claim self == other
+
+  @x.equals_by_value(other.x)
+  @y.equals_by_value(other.y)
+  @z.equals_by_value(other.z)
+}
+
 test "scaling rounds to the nearest, and a tie to even" {
   quarter = Fraction.whole(1).over(Fraction.whole(4))
   expect Vector.of(5, 7, -7).scaled(quarter) == Vector.of(1, 2, -2)

@@ -1,0 +1,192 @@
+// One step of the simulation: half a drift, a kick, and half a drift.
+//
+// A drift adds to the positions an amount that depends only on the momenta, and a kick adds to the
+// momenta an amount that depends only on the positions. So however an amount was rounded, it can be
+// worked out again afterward and subtracted.
+import ./fraction { Fraction }
+import ./gravity { Gravity }
+import ./vector { Axis, Vector, total_along }
+import ./word { Overflow, Word }
+
+// Momenta are kept in place of velocities, since stars of different masses couldn't trade exactly
+// equal momentum in whole units of velocity.
+pub data State { positions: List<Vector>, momenta: List<Vector> }
+  where positions.size == momenta.size
+
+pub table Direction | sign: Int {
+  forward           | 1
+  backward          | -1
+}
+
+pub data Physics { gravity: Fraction, softening: Fraction, dt: Fraction }
+
+pub type Leapfrog {
+  pub readonly word: Word,
+  masses: List<Fraction>,
+  half_dt: Fraction,
+  gravity: Gravity,
+}
+
+pub fn Leapfrog.new(word: Word, physics: Physics, take masses: List<Fraction>) -> Leapfrog {
+  claim result.word == word
+
+  Leapfrog {
+    word,
+    masses,
+    half_dt: physics.dt.over(Fraction.whole(2)),
+    gravity: Gravity(physics.gravity, physics.softening, physics.dt, word.fraction_bits),
+  }
+}
+
+pub spec fn State.is_in_range(self, word: Word) -> Bool {
+  all_in_range(@positions, word) and all_in_range(@momenta, word)
+}
+
+spec fn all_in_range(vectors: [Vector], word: Word) -> Bool {
+  every vector in vectors { word.in_range(vector) }
+}
+
+pub fn State.check_range(self, word: Word) {
+  claim succeeds == @is_in_range(word)
+
+  if @positions.find_where(position => not word.holds(position)) is some(star) {
+    fail Overflow.position(star)
+  }
+
+  if @momenta.find_where(momentum => not word.holds(momentum)) is some(star) {
+    fail Overflow.momentum(star)
+  }
+}
+
+pub spec fn State.has_momentum_of(self, other: State) -> Bool {
+  every axis: Axis {
+    total_along(@momenta, axis) == total_along(other.momenta, axis)
+  }
+}
+
+pub fn Leapfrog.step(self, state: State, direction: Direction) -> State {
+  claim if succeeds { result.is_in_range(@word) and result.has_momentum_of(state) }
+
+  // A step backward undoes a step forward, bit for bit, and can't overflow on the way.
+  claim if direction is :forward and state.is_in_range(@word) and succeeds {
+    @steps_to(state, result)
+  }
+
+  claim every before: State {
+    if direction is :backward and @steps_to(before, state) { succeeds and result == before }
+  }
+
+  drifted = @half_drift(state, direction)
+  kicked = @kick(drifted, direction)
+  @half_drift(kicked, direction)
+}
+
+fn Leapfrog.half_drift(self, state: State, direction: Direction) -> State {
+  claim if succeeds { result.is_in_range(@word) and result.has_momentum_of(state) }
+  claim if direction is :forward and state.is_in_range(@word) and succeeds {
+    @drifts_to(state, result)
+  }
+
+  claim every before: State {
+    if direction is :backward and @drifts_to(before, state) { succeeds and result == before }
+  }
+
+  displacements = @displacements(state.momenta)
+  next = State { ..state, positions: moved(state.positions, displacements, direction) }
+  next.check_range(@word)
+  next
+}
+
+fn Leapfrog.displacements(self, momenta: [Vector]) -> List<Vector> {
+  List.filled_by(momenta.size, star => momenta[star].scaled(@half_dt.over(@masses[star])))
+}
+
+fn Leapfrog.kick(self, state: State, direction: Direction) -> State {
+  claim if succeeds { result.is_in_range(@word) and result.has_momentum_of(state) }
+  claim if direction is :forward and state.is_in_range(@word) and succeeds {
+    @kicks_to(state, result)
+  }
+
+  claim every before: State {
+    if direction is :backward and @kicks_to(before, state) { succeeds and result == before }
+  }
+
+  impulses = @gravity.impulses(@masses, state.positions)
+  next = State { ..state, momenta: moved(state.momenta, impulses, direction) }
+  next.check_range(@word)
+  next
+}
+
+fn moved(vectors: [Vector], changes: [Vector], direction: Direction) -> List<Vector> {
+  require vectors.size == changes.size
+  claim if direction is :forward { is_sum(result, vectors, changes) }
+  claim every before: List<Vector> {
+    if direction is :backward and is_sum(vectors, before, changes) { result == before }
+  }
+
+  claim every axis: Axis {
+    total_along(result, axis)
+      == total_along(vectors, axis) + direction.sign * total_along(changes, axis)
+  }
+
+  next = List.filled_by(vectors.size, star => match direction {
+    :forward => vectors[star].plus(changes[star])
+    :backward => vectors[star].minus(changes[star])
+  })
+
+  prove every star in 0..vectors.size {
+    every axis: Axis {
+      next[star].along(axis)
+        == vectors[star].along(axis) + direction.sign * changes[star].along(axis)
+    }
+  }
+
+  prove every before: List<Vector> {
+    if direction is :backward and is_sum(vectors, before, changes) { next == before }
+  } by {
+    sums_cancel(vectors, next, before, changes)
+  }
+
+  next
+}
+
+// Whether one step forward leads from `before` to `after`, with no overflow on the way.
+pub spec fn Leapfrog.steps_to(self, before: State, after: State) -> Bool {
+  any drifted: State, kicked: State {
+    @drifts_to(before, drifted) and @kicks_to(drifted, kicked) and @drifts_to(kicked, after)
+  }
+}
+
+spec fn Leapfrog.drifts_to(self, before: State, after: State) -> Bool {
+  before.is_in_range(@word)
+    and after.is_in_range(@word)
+    and after.momenta == before.momenta
+    and @displacements(after.momenta) returns _
+    and is_sum(after.positions, before.positions, @displacements(after.momenta))
+}
+
+spec fn Leapfrog.kicks_to(self, before: State, after: State) -> Bool {
+  before.is_in_range(@word)
+    and after.is_in_range(@word)
+    and after.positions == before.positions
+    and after.positions.size == @masses.size
+    and @gravity.impulses(@masses, after.positions) returns impulses
+    and is_sum(after.momenta, before.momenta, impulses)
+}
+
+spec fn is_sum(sums: [Vector], left: [Vector], right: [Vector]) -> Bool {
+  sums.size == left.size and sums.size == right.size and every star in 0..sums.size {
+    every axis: Axis {
+      sums[star].along(axis) == left[star].along(axis) + right[star].along(axis)
+    }
+  }
+}
+
+proof fn sums_cancel(sums: [Vector], one: [Vector], other: [Vector], changes: [Vector]) {
+  require is_sum(sums, one, changes), is_sum(sums, other, changes)
+  claim one == other
+
+  prove every star in 0..one.size { one[star] == other[star] } by {
+    one[star].equals_by_value(other[star])
+  }
+}
