@@ -5,6 +5,9 @@ import big { Integer }
 // A fraction isn't kept in lowest terms, so `==` doesn't compare values.
 pub data Fraction { numerator: Integer, denominator: Integer } where denominator.sign() > 0
 
+pub type Positive = Fraction where it.sign() > 0, "must be more than 0"
+pub type NonNegative = Fraction where it.sign() >= 0, "can't be negative"
+
 pub fn Fraction.whole(n: Int) -> Fraction {
   Fraction { numerator: Integer.from_int(n), denominator: Integer.from_int(1) }
 }

@@ -1,0 +1,21 @@
+test "columns are found by name, and others are ignored" {
+  stars = parse("name, vx, vy, vz, x, y, z, mass\r\nVega, 4, 5, 6e-2, -1, 2, 3, 0.5\r\n")
+  expect "{stars}" == "[Star \{ mass: 0.5, x: -1, y: 2, z: 3, vx: 4, vy: 5, vz: 0.06 }]"
+}
+
+const header = "mass,x,y,z,vx,vy,vz"
+
+fn problem(text: Str) -> Text? {
+  _ = parse(text) catch e { return "{e}" }
+  none
+}
+
+expect problem("mass,x,y,Z,vx,vy,vz")
+  == "z: there's no column with this name (no field matches 'Z'), on line 1"
+
+expect problem("{header}\n0,0,0,0,0,0,0") == "mass: must be more than 0, on line 2"
+expect problem("{header}\n-1,0,0,0,0,0,0") == "mass: must be more than 0, on line 2"
+expect problem("{header}\n1,0,,0,0,0,0") == "y: must be a number, such as 0.25 or 1e-6, on line 2"
+
+expect problem("{header}\n1,0")
+  == "a row has a different number of cells than the header, on line 2"
