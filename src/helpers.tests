@@ -1,4 +1,30 @@
 // Helpers that the tests of several modules share.
 import ./fraction { Fraction }
+import ./leapfrog { Physics }
+import ./stars { Star }
 
 pub fn number(text: Str) -> Fraction { Fraction.parse(text) else panic("not a number") }
+
+pub fn cluster(rows: [Str]) -> List<Star> { stars.parse("mass,x,y,z,vx,vy,vz\n{rows.join("\n")}") }
+
+pub fn physics(dt: Str, softening: Str = "0") -> Physics {
+  Physics { gravity: number("1"), softening: number(softening), dt: number(dt) }
+}
+
+// A star that tests can generate. Its numbers are in tenths.
+pub data SmallStar { extra_mass: u8, position: [i8; 3], velocity: [i8; 3] }
+pub type SmallCluster = List<SmallStar> where 1 <= it.size <= 4
+
+pub fn small_cluster(small: [SmallStar]) -> List<Star> {
+  small.map(star => Star {
+    mass: tenths(1 + Int(star.extra_mass)),
+    x: tenths(star.position[0]),
+    y: tenths(star.position[1]),
+    z: tenths(star.position[2]),
+    vx: tenths(star.velocity[0]),
+    vy: tenths(star.velocity[1]),
+    vz: tenths(star.velocity[2]),
+  })
+}
+
+fn tenths(n: Int) -> Fraction { number("{n}e-1") }

@@ -92,7 +92,7 @@ fn Leapfrog.half_drift(self, state: State, direction: Direction) -> State {
   }
 
   displacements = @displacements(state.momenta)
-  next = State { ..state, positions: moved(state.positions, displacements, direction) }
+  next = State { ..copy state, positions: moved(state.positions, displacements, direction) }
   next.check_range(@word)
   next
 }
@@ -112,7 +112,7 @@ fn Leapfrog.kick(self, state: State, direction: Direction) -> State {
   }
 
   impulses = @gravity.impulses(@masses, state.positions)
-  next = State { ..state, momenta: moved(state.momenta, impulses, direction) }
+  next = State { ..copy state, momenta: moved(state.momenta, impulses, direction) }
   next.check_range(@word)
   next
 }

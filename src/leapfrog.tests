@@ -1,8 +1,7 @@
-import ./helpers { number }
+import ./helpers { number, physics }
 
 fn leapfrog(word: Word, masses: [Str], dt: Str) -> Leapfrog {
-  physics = Physics { gravity: number("1"), softening: number("0"), dt: number(dt) }
-  Leapfrog(word, physics, masses.map(mass => number(mass)))
+  Leapfrog(word, physics(dt), masses.map(mass => number(mass)))
 }
 
 test "a step that's worked out by hand" {

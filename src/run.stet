@@ -1,0 +1,93 @@
+// A simulation of the stars at one precision.
+import ./fraction { Fraction }
+import ./leapfrog { Leapfrog, Physics, State }
+import ./stars { Star }
+import ./vector { Vector }
+import ./word { Bits, Overflow, Word }
+
+// Step 0 means that the start itself didn't fit.
+pub data Stop { step: Size, cause: Overflow }
+
+pub type Run {
+  pub readonly leapfrog: Leapfrog,
+  pub readonly start: State,
+  pub readonly state: State,
+  pub readonly steps: Size,
+  pub readonly overflow: Stop?,
+  pub readonly history: ProofOnly<List<State>>,  // The start, and the state after each step.
+}
+  claim @history.size == @steps + 1 and @history[0] == @start and @history[@steps] == @state
+  claim every step in 0..@steps { @leapfrog.steps_to(@history[step], @history[step + 1]) }
+  // Total momentum never changes.
+  claim @state.has_momentum_of(@start)
+  // No overflow goes unnoticed.
+  claim if @overflow is none {
+    every past in @history { past.is_in_range(@leapfrog.word) }
+  }
+
+pub fn Run.new(stars: [Star], physics: Physics, word: Word) -> Run {
+  claim result.steps == 0 and result.word() == word
+
+  start = round_stars(stars, word.fraction_bits)
+  var overflow: Stop? = none
+  start.check_range(word) catch cause { overflow = Stop { step: 0, cause } }
+  Run {
+    leapfrog: Leapfrog(word, physics, stars.map(star => star.mass)),
+    start,
+    state: start,
+    steps: 0,
+    overflow,
+    history: proof_only([start]),
+  }
+}
+
+fn round_stars(stars: [Star], bits: Bits) -> State {
+  one = Fraction.whole(1).shifted(bits)
+  State {
+    positions: stars.map(star => round_vector(star.x, star.y, star.z, one)),
+    momenta: stars.map(star => round_vector(star.vx, star.vy, star.vz, star.mass.times(one))),
+  }
+}
+
+fn round_vector(x: Fraction, y: Fraction, z: Fraction, scale: Fraction) -> Vector {
+  Vector {
+    x: x.times(scale).rounded(:half_even),
+    y: y.times(scale).rounded(:half_even),
+    z: z.times(scale).rounded(:half_even),
+  }
+}
+
+pub fn Run.word(self) -> Word { @leapfrog.word }
+
+// Takes one step forward. A run that overflows stays where it was, for good.
+pub fn Run.advance(edit self) {
+  claim @word() == old @word() and @start == old @start
+  claim if old @overflow is not none { @overflow == old @overflow }
+  claim @history == if @overflow is none { old @history + [@state] } else { old @history }
+
+  if @overflow is not none { return }
+  next = @leapfrog.step(@state, :forward) catch cause {
+    @overflow = Stop { step: @steps + 1, cause }
+    return
+  }
+
+  @history = proof_only(@history + [next])
+  @state = next
+  @steps += 1
+}
+
+// Returns the state that's reached by taking as many steps backward as the run has taken forward.
+pub fn Run.rewound(self) -> State {
+  // Running forward and then backward restores every starting bit.
+  claim succeeds and result == @start
+
+  var state = @state
+  for step in reverse 0..@steps {
+    invariant state == @history[step]
+
+    prove @leapfrog.steps_to(@history[step], state)
+    state = @leapfrog.step(state, :backward)
+  }
+
+  state
+}
