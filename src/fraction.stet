@@ -14,6 +14,10 @@ pub fn Fraction.whole(n: Int) -> Fraction {
 
 pub fn Fraction.sign(self) -> Int { @numerator.sign() }
 
+pub fn Fraction.exceeds(self, other: Fraction) -> Bool {
+  @numerator.mul(other.denominator).compare(other.numerator.mul(@denominator)) > 0
+}
+
 pub fn Fraction.times(self, other: Fraction) -> Fraction {
   Fraction {
     numerator: @numerator.mul(other.numerator),
@@ -63,6 +67,19 @@ pub fn Fraction.to_decimal(self, places: Size) -> Text {
   point = digits.size - places
   sign = if units.negative { "-" } else { "" }
   "{sign}{digits[..point]}.{digits[point..]}0".without_trailing_zeros()
+}
+
+// Writes a positive number to two significant digits, as in 1.2e-7.
+pub fn Fraction.to_scientific(self) -> Text {
+  require @sign() > 0
+
+  // The sizes of the two parts give an exponent that's never too high.
+  var exponent = @numerator.decimal().size - @denominator.decimal().size - 1
+  loop {
+    digits = @times(power_of_ten(1 - exponent)).rounded(:half_even).decimal()
+    if digits.size == 2 { return "{digits[..1]}.{digits[1..]}e{exponent}" }
+    exponent += 1
+  }
 }
 
 pub Fraction is Shown, FromText {

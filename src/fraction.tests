@@ -32,3 +32,9 @@ expect number("2").over(number("3")).to_decimal(4) == "0.6667"
 expect number("-0.004").to_decimal(2) == "0"
 expect number("19.5").to_decimal(0) == "20"
 expect number("0.3").times(number("-0.5")).shifted(4).to_decimal(3) == "-2.4"
+
+expect number("1").to_scientific() == "1.0e0"
+expect number("1234").to_scientific() == "1.2e3"
+expect number("0.0994").to_scientific() == "9.9e-2"
+expect number("0.0996").to_scientific() == "1.0e-1"
+expect number("1").over(number("9.99e400")).to_scientific() == "1.0e-401"

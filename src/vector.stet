@@ -29,6 +29,13 @@ pub fn Vector.minus(self, other: Vector) -> Vector {
   Vector { x: @x.sub(other.x), y: @y.sub(other.y), z: @z.sub(other.z) }
 }
 
+// Returns this times 2^bits.
+pub fn Vector.shifted(self, bits: Size) -> Vector {
+  claim every axis: Axis { result.along(axis) == @along(axis) * big.power(2, bits) }
+
+  Vector { x: @x.shl(bits), y: @y.shl(bits), z: @z.shl(bits) }
+}
+
 pub fn Vector.length_squared(self) -> Integer { @x.mul(@x).add(@y.mul(@y)).add(@z.mul(@z)) }
 
 // Multiplies exactly, and then rounds each component to the nearest integer. Ties go to the even

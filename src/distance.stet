@@ -1,0 +1,116 @@
+// How far apart two states are, and how many digits they share.
+import big { Integer, power }
+import ./fraction { Fraction }
+import ./leapfrog { State }
+import ./vector { Vector }
+
+// A distance is kept as its square, so that it's exact.
+pub data Distance { squared: Fraction }
+
+// Returns the largest distance between a star's positions in the two states.
+pub fn Distance.between(
+  coarse: State,
+  coarse_bits: Size,
+  fine: State,
+  fine_bits: Size,
+) -> Distance {
+  require coarse.positions.size == fine.positions.size, coarse_bits <= fine_bits
+  claim every limit: Fraction {
+    result.is_beyond(limit) == are_apart(coarse, coarse_bits, fine, fine_bits, limit)
+  }
+
+  extra_bits = fine_bits - coarse_bits
+  var largest = Integer.from_int(0)
+  for star, position in coarse.positions {
+    invariant every done in 0..star {
+      gap_squared(coarse.positions[done], fine.positions[done], extra_bits) <= largest.value()
+    }
+
+    invariant largest.value() == 0 or any done in 0..star {
+      gap_squared(coarse.positions[done], fine.positions[done], extra_bits) == largest.value()
+    }
+
+    gap = position.shifted(extra_bits).minus(fine.positions[star]).length_squared()
+    prove gap.value() == gap_squared(coarse.positions[star], fine.positions[star], extra_bits)
+    if gap.compare(largest) > 0 { largest = gap }
+  }
+
+  Distance {
+    squared: Fraction { numerator: largest, denominator: Integer.from_int(1).shl(2 * fine_bits) },
+  }
+}
+
+pub fn Distance.exceeds(self, limit: Fraction) -> Bool {
+  claim result == @is_beyond(limit)
+
+  @squared.exceeds(limit.times(limit))
+}
+
+// Returns how many decimal places are still right in a number that's off by this much, or none if
+// they all are. A place is right if the error is at most half a unit in it.
+pub fn Distance.correct_places(self) -> Size? {
+  claim (result is none) == (@squared.numerator.value() == 0)
+  claim if result is some(places) { (places == 0 or @spares(places)) and not @spares(places + 1) }
+
+  if @squared.numerator.is_zero() { return none }
+  var places: Size = 0, scaled = @squared.numerator.mul_int(400)
+  while scaled.compare(@squared.denominator) <= 0 {
+    invariant scaled.value() == 4 * @squared.numerator.value() * power(100, places + 1)
+    invariant places == 0 or @spares(places)
+
+    places += 1
+    scaled = scaled.mul_int(100)
+  }
+
+  places
+}
+
+pub Distance is Shown {
+  fn text(self) -> Text {
+    if @squared.sign() == 0 { return "0" }
+
+    // The root of n/d is sqrt(n d)/d, and 32 more bits make its rounding too small to show.
+    root = @squared.numerator.mul(@squared.denominator).shl(64).magnitude.sqrt()
+    Fraction {
+      numerator: root.to_integer(),
+      denominator: @squared.denominator.shl(32),
+    }.to_scientific()
+  }
+}
+
+// Whether some star's positions in the two states are more than `limit` apart.
+pub spec fn are_apart(
+  coarse: State,
+  coarse_bits: Int,
+  fine: State,
+  fine_bits: Int,
+  limit: Fraction,
+) -> Bool {
+  opaque
+  coarse.positions.size == fine.positions.size and any star in 0..coarse.positions.size {
+    gap = gap_squared(coarse.positions[star], fine.positions[star], fine_bits - coarse_bits)
+    has_root_beyond(gap, power(2, 2 * fine_bits), limit)
+  }
+}
+
+spec fn gap_squared(coarse: Vector, fine: Vector, extra_bits: Int) -> Int {
+  scale = power(2, extra_bits)
+  square(coarse.along(:x) * scale - fine.along(:x))
+    + square(coarse.along(:y) * scale - fine.along(:y))
+    + square(coarse.along(:z) * scale - fine.along(:z))
+}
+
+pub spec fn Distance.is_beyond(self, limit: Fraction) -> Bool {
+  has_root_beyond(@squared.numerator.value(), @squared.denominator.value(), limit)
+}
+
+spec fn has_root_beyond(numerator: Int, denominator: Int, limit: Fraction) -> Bool {
+  numerator * square(limit.denominator.value()) > square(limit.numerator.value()) * denominator
+}
+
+// Whether this is at most 0.5 / 10^places.
+spec fn Distance.spares(self, places: Int) -> Bool {
+  4 * @squared.numerator.value() * power(100, places) <= @squared.denominator.value()
+}
+
+spec fn square(n: Int) -> Int { n * n }
