@@ -1,0 +1,67 @@
+// A run that's compared with the finest one, the reference, at the start and after every step.
+import ./distance { Distance, are_apart }
+import ./fraction { Fraction }
+import ./run { Run }
+
+pub type Trial {
+  pub readonly run: Run,
+  pub readonly departure: Size?,  // The first step at which a star was beyond the tolerance.
+  pub readonly worst_error: Distance,
+}
+
+pub fn Trial.new(take run: Run, reference: Run, tolerance: Fraction) -> Trial {
+  require run.steps == 0, reference.steps == 0
+  require run.word().fraction_bits <= reference.word().fraction_bits
+  claim result.run.word() == (old run).word() and result.is_up_to_date(reference, tolerance)
+
+  var trial = Trial { run, departure: none, worst_error: Distance { squared: Fraction.whole(0) } }
+  trial.compare(reference, tolerance)
+  trial
+}
+
+// Takes the step that the reference has just taken.
+pub fn Trial.follow(edit self, reference: Run, tolerance: Fraction) {
+  proved require @has_compared(@run.steps + 1, reference, tolerance)
+  require @run.overflow is not none or @run.steps + 1 == reference.steps
+  claim @run.word() == old @run.word() and @is_up_to_date(reference, tolerance)
+
+  @run.advance()
+  if @run.overflow is none { @compare(reference, tolerance) }
+}
+
+fn Trial.compare(edit self, reference: Run, tolerance: Fraction) {
+  proved require @has_compared(@run.steps, reference, tolerance)
+  require @run.steps == reference.steps
+  claim identical(@run, old @run) and @has_compared(@run.steps + 1, reference, tolerance)
+
+  error = Distance.between(
+    @run.state,
+    @run.word().fraction_bits,
+    reference.state,
+    reference.word().fraction_bits,
+  )
+  if @departure is none and error.exceeds(tolerance) { @departure = @run.steps }
+  if error.squared.exceeds(@worst_error.squared) { @worst_error = error }
+}
+
+// Whether the trial has been compared at every step that the reference took, until it overflowed.
+pub spec fn Trial.is_up_to_date(self, reference: Run, tolerance: Fraction) -> Bool {
+  (@run.overflow is not none or @run.steps == reference.steps)
+    and @has_compared(@run.steps + 1, reference, tolerance)
+}
+
+// Whether `departure` is right for the first `count` states of the two runs.
+pub spec fn Trial.has_compared(self, count: Int, reference: Run, tolerance: Fraction) -> Bool {
+  count <= reference.steps + 1 and match @departure {
+    none => every step in 0..count { not has_strayed(@run, reference, step, tolerance) }
+    some(first) => first < count
+      and has_strayed(@run, reference, first, tolerance)
+      and every step in 0..first { not has_strayed(@run, reference, step, tolerance) }
+  }
+}
+
+pub spec fn has_strayed(run: Run, reference: Run, step: Int, tolerance: Fraction) -> Bool {
+  run.history.get(step) is some(coarse)
+    and reference.history.get(step) is some(fine)
+    and are_apart(coarse, run.word().fraction_bits, fine, reference.word().fraction_bits, tolerance)
+}
