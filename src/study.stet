@@ -1,0 +1,114 @@
+// Runs all the precisions side by side, and recommends one.
+import ./fraction { Fraction }
+import ./leapfrog { Physics }
+import ./precisions { Precisions }
+import ./run { Run }
+import ./stars { Star }
+import ./trial { Trial, has_strayed }
+import ./word { Bits, Word }
+
+pub data Plan {
+  stars: List<Star>,
+  physics: Physics,
+  steps: Size,
+  tolerance: Fraction,
+  integer_bits: Bits,
+  precisions: Precisions,
+}
+
+fn Plan.word(self, fraction_bits: Bits) -> Word {
+  Word { integer_bits: @integer_bits, fraction_bits }
+}
+
+fn Plan.start(self, bits: Bits) -> Run { Run(@stars, @physics, @word(bits)) }
+
+pub type Study {
+  pub readonly plan: Plan,
+  pub readonly reference: Run,
+  pub readonly trials: List<Trial>,  // The cheapest is first.
+}
+  claim @reference.overflow is not none or @reference.steps == @plan.steps
+  claim @reference.word() == @plan.word(@plan.precisions.finest())
+  claim @plan.is_tried_by(@trials, @reference)
+
+// Whether each coarser precision has a trial, which has been compared with all of the reference.
+spec fn Plan.is_tried_by(self, trials: [Trial], reference: Run) -> Bool {
+  trials.size == @precisions.bits.size - 1 and every index in 0..trials.size {
+    trials[index].run.word() == @word(@precisions.bits[index])
+      and trials[index].is_up_to_date(reference, @tolerance)
+  }
+}
+
+// If the reference overflows, there's nothing left to compare with, so all the runs end there.
+pub fn Study.conduct(plan: Plan) -> Study {
+  claim result.plan == plan
+
+  var reference = plan.start(plan.precisions.finest())
+  var trials =
+    plan.precisions.coarser().map(bits => Trial(plan.start(bits), reference, plan.tolerance))
+  while reference.overflow is none and reference.steps < plan.steps {
+    invariant reference.steps <= plan.steps and plan.is_tried_by(trials, reference)
+    invariant reference.word() == plan.word(plan.precisions.finest())
+
+    reference.advance()
+    if reference.overflow is not none { break }
+    follow_all(edit trials, reference, plan.tolerance)
+  }
+
+  Study { plan, reference, trials }
+}
+
+fn follow_all(edit trials: [Trial], reference: Run, tolerance: Fraction) {
+  proved require every trial in trials {
+    trial.has_compared(trial.run.steps + 1, reference, tolerance)
+  }
+
+  claim every index in 0..trials.size {
+    trials[index].run.word() == (old trials)[index].run.word()
+      and trials[index].is_up_to_date(reference, tolerance)
+  }
+
+  for at in 0..trials.size {
+    invariant every index in 0..at {
+      trials[index].run.word() == (old trials)[index].run.word()
+        and trials[index].is_up_to_date(reference, tolerance)
+    }
+
+    invariant every index in at..trials.size { identical(trials[index], (old trials)[index]) }
+
+    trials[at].follow(reference, tolerance)
+  }
+}
+
+// Returns the cheapest run that stayed within the tolerance. That's the reference if no other did.
+pub fn Study.recommended(self) -> read Run? {
+  claim (result is none) == (@reference.overflow is not none)
+
+  // A precision that overflows is never recommended.
+  claim if result is some(run) {
+    run.overflow is none and every state in run.history { state.is_in_range(run.word()) }
+  }
+
+  // Nor is one that skipped a step, or strayed from the reference at any step.
+  claim if result is some(run) {
+    run.steps == @plan.steps and (identical(run, @reference) or @stayed_close(run))
+  }
+
+  // No shorter word would have done.
+  claim if result is some(run) {
+    run.word().length() <= @reference.word().length() and every trial in @trials {
+      if trial.run.overflow is none and @stayed_close(trial.run) {
+        run.word().length() <= trial.run.word().length()
+      }
+    }
+  }
+
+  if @reference.overflow is not none { return none }
+  index = @trials.find_where(trial => trial.run.overflow is none and trial.departure is none)
+    else return @reference
+  @trials[index].run
+}
+
+pub spec fn Study.stayed_close(self, run: Run) -> Bool {
+  every step in 0..=@plan.steps { not has_strayed(run, @reference, step, @plan.tolerance) }
+}

@@ -1,0 +1,34 @@
+import ./helpers { cluster, number, physics }
+
+// Studies a lone star that starts at the origin, in words that hold numbers below 8.
+fn lone_star(speed: Str, bits: Str, steps: Size, tolerance: Str) -> Study {
+  Study.conduct(Plan {
+    stars: cluster(["1, 0,0,0, {speed},0,0"]),
+    physics: physics(dt: "2"),
+    steps,
+    tolerance: number(tolerance),
+    integer_bits: 3,
+    precisions: Precisions.read(bits) else panic("not precisions"),
+  })
+}
+
+fn Study.recommended_bits(self) -> Bits? { (try @recommended()).word().fraction_bits }
+
+test "a tighter tolerance needs more bits, and in the end the reference's" {
+  // The speed is 21/256. In 8 steps, 2, 4 and 6 bits are off by 21/16, 5/16 and 1/16.
+  (tolerance, bits) = each(("2", 2), ("1", 4), ("0.3125", 4), ("0.3124", 6), ("0.06", 8))
+  expect lone_star("0.08203125", "8,2,6,4", steps: 8, tolerance: tolerance).recommended_bits()
+    == bits
+}
+
+test "a precision that overflows isn't recommended, even at the last step and within tolerance" {
+  expect lone_star("0.1875", "2,4,8", steps: 15, tolerance: "100").recommended_bits() == 2
+  expect lone_star("0.1875", "2,4,8", steps: 16, tolerance: "100").recommended_bits() == 4
+}
+
+test "nothing is recommended if the reference overflows, though a coarse run doesn't" {
+  study = lone_star("0.0625", "2,8", steps: 100, tolerance: "100")
+  expect study.reference.overflow?.step == 64
+  expect study.trials[0].run.overflow is none and study.trials[0].run.steps == 63
+  expect study.recommended() is none
+}
