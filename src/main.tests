@@ -1,0 +1,86 @@
+// These tests run the real main on a simulated machine.
+import server/scenarios { CommandResult, run_command }
+
+const header = "mass,x,y,z,vx,vy,vz\n"
+
+// A lone star's errors can be worked out by hand. This one's speed is 3/16, which is 0 with one
+// fractional bit, 1/4 with two, and exact with four.
+const lone_star = "mass,x,y,z,vx,vy,vz\n1,0,0,0,0.1875,0,0\n"
+
+fn with_tool(scene: fn()) {
+  scenarios.run(main, autostart: false, files: [("lone.csv", lone_star)], scene)
+}
+
+test "a report has each precision's fate, and a recommendation" with scenarios {
+  expected = """
+    1 star, 20 steps of 2 to t = 40, tolerance 3
+
+    bits  word  worst error  digits  result
+       1     5        7.5e0       0  departs at step 9 (t = 18)
+       2     6        1.9e0       -  overflows at step 16 (t = 32): position of star 1
+       4     8            0     all  stays within tolerance
+       8    12            -       -  reference
+
+    Recommended: 4 fractional bits, with a word length of 8.
+
+    """
+  with_tool(() => {
+    expect run_command("lone.csv --bits 8,1,2,4 --dt 2 --steps 20 --tolerance 3 --integer-bits 3")
+      == CommandResult { stdout: expected }
+  })
+}
+
+test "recommending the reference comes with a warning" with scenarios {
+  with_tool(() => {
+    ran = run_command("- --bits 1,2 --dt 2 --steps 1 --tolerance 0", input: lone_star)
+    expect ran.exit_code == 0
+    expect ran.stdout.contains("2 fractional bits, with a word length of 18.\nThat's the reference")
+  })
+}
+
+test "nothing is recommended when the reference overflows" with scenarios {
+  with_tool(() => {
+    ran = run_command("lone.csv --bits 1,8 --dt 2 --steps 30 --tolerance 99 --integer-bits 3")
+    expect ran.exit_code == 1
+    expect ran.stdout.contains("-  within tolerance until the reference overflows\n")
+    expect ran.stdout.contains("reference; overflows at step 22 (t = 44): position of star 1\n")
+    expect ran.stdout.ends_with("because the reference overflows. Try more --integer-bits.\n")
+  })
+}
+
+test "stars in one place need softening" with scenarios {
+  twins = "{header}1,0,0,0,0,0,0\n1,0,0,0,0,0,0\n"
+  command = "- --bits 4,8 --dt 1 --steps 5 --tolerance 1"
+  with_tool(() => {
+    ran = run_command(command, input: twins)
+    expect ran.exit_code == 1 and ran.stdout.ends_with("Try some --softening.\n")
+    expect ran.stdout.contains("overflows at step 1 (t = 1): stars 1 and 2 collide\n")
+    expect run_command("{command} --softening 0.001", input: twins).exit_code == 0
+  })
+}
+
+test "bad stars are refused" with scenarios {
+  (file, input, message) = each(
+    ("x", "", `"x": no such file or folder`),
+    ("-", header, "there are no stars"),
+    ("-", "mass,x,y,z,vx,vy,vz\n0,0,0,0,0,0,0", "mass: must be more than 0, on line 2"),
+  )
+  with_tool(() => {
+    expect run_command("{file} --bits 4,8 --dt 1 --steps 1 --tolerance 1", input: input)
+      == CommandResult { exit_code: 2, stderr: "starbits: {message}\n" }
+  })
+}
+
+test "bad options are refused" with scenarios {
+  (options, message) = each(
+    ("--bits 8,8 --dt 1 --steps 1 --tolerance 1", "--bits must be two or more"),
+    ("--bits 4,8 --dt 0 --steps 1 --tolerance 1", "--dt: must be more than 0"),
+    ("--bits 4,8 --dt 1 --steps -1 --tolerance 1", "--steps must be at least 0"),
+    ("--bits 4,8 --dt 1 --steps 1 --tolerance -1", "--tolerance: can't be negative"),
+    ("--bits 4,8 --dt 1 --steps 1", "--tolerance is needed"),
+  )
+  with_tool(() => {
+    ran = run_command("lone.csv {options}")
+    expect ran.exit_code == 2 and ran.stdout == "" and ran.stderr.contains(message)
+  })
+}

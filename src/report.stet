@@ -1,0 +1,86 @@
+// Puts a study into words and tables.
+import unicode
+import ./distance { Distance }
+import ./fraction { Fraction }
+import ./run { Run, Stop }
+import ./study { Plan, Study }
+import ./trial { Trial }
+
+pub fn render(study: Study) -> Text {
+  [heading(study.plan), precision_table(study), recommendation(study)].join("\n")
+}
+
+fn heading(plan: Plan) -> Text {
+  stars = plan.stars.size.with_noun("star", "stars")
+  steps = plan.steps.with_noun("step", "steps")
+  "{stars}, {steps} of {plan.physics.dt} to t = {time(plan, plan.steps)}, tolerance {plan.tolerance}\n"
+}
+
+fn time(plan: Plan, step: Size) -> Fraction { plan.physics.dt.times(Fraction.whole(step)) }
+
+fn at_step(plan: Plan, step: Size) -> Text {
+  "at step {step.with_commas()} (t = {time(plan, step)})"
+}
+
+fn precision_table(study: Study) -> Text {
+  var rows: List<List<Text>> = [["bits", "word", "worst error", "digits", "result"]]
+  for trial in study.trials {
+    has_finished = trial.run.overflow is none and study.reference.overflow is none
+    surviving = if has_finished { digits(trial.worst_error) } else { "-" }
+    rows.push(word_cells(trial.run) + ["{trial.worst_error}", surviving, outcome(study, trial)])
+  }
+
+  var role = "reference"
+  if study.reference.overflow is some(stop) { role += "; {overflow(study.plan, stop)}" }
+  rows.push(word_cells(study.reference) + ["-", "-", role])
+  unicode.format_table(rows, [:right, :right, :right, :right])
+}
+
+fn word_cells(run: Run) -> List<Text> { ["{run.word().fraction_bits}", "{run.word().length()}"] }
+
+fn digits(error: Distance) -> Text {
+  if error.correct_places() is some(places) { "{places}" } else { "all" }
+}
+
+fn outcome(study: Study, trial: Trial) -> Text {
+  var events = List<Text>()
+  if trial.departure is some(step) { events.push("departs {at_step(study.plan, step)}") }
+  if trial.run.overflow is some(stop) { events.push(overflow(study.plan, stop)) }
+  if not events.is_empty() { return events.join("; ") }
+  if study.reference.overflow is none {
+    "stays within tolerance"
+  } else {
+    "within tolerance until the reference overflows"
+  }
+}
+
+fn overflow(plan: Plan, stop: Stop) -> Text {
+  cause = match stop.cause {
+    :position(star) => "position of star {star + 1}"
+    :momentum(star) => "momentum of star {star + 1}"
+    :collision(star, other) => "stars {star + 1} and {other + 1} collide"
+  }
+
+  "overflows {at_step(plan, stop.step)}: {cause}"
+}
+
+fn recommendation(study: Study) -> Text {
+  run = study.recommended() else {
+    remedy = if study.reference.overflow?.cause is some(:collision(_, _)) {
+      "some --softening"
+    } else {
+      "more --integer-bits"
+    }
+
+    return "Nothing is recommended, because the reference overflows. Try {remedy}.\n"
+  }
+
+  word = run.word()
+  bits = word.fraction_bits.with_noun("fractional bit", "fractional bits")
+  var text = "Recommended: {bits}, with a word length of {word.length().with_commas()}.\n"
+  if word == study.reference.word() {
+    text += "That's the reference itself, which nothing has checked. Add a finer precision to confirm it.\n"
+  }
+
+  text
+}
