@@ -21,6 +21,8 @@ test "a report has each precision's fate, and a recommendation" with scenarios {
        4     8            0     all  stays within tolerance
        8    12            -       -  reference
 
+    Each run was then taken backward, which restored every starting bit.
+
     Recommended: 4 fractional bits, with a word length of 8.
 
     """

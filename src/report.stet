@@ -7,7 +7,7 @@ import ./study { Plan, Study }
 import ./trial { Trial }
 
 pub fn render(study: Study) -> Text {
-  [heading(study.plan), precision_table(study), recommendation(study)].join("\n")
+  [heading(study.plan), precision_table(study), reversal(study), recommendation(study)].join("\n")
 }
 
 fn heading(plan: Plan) -> Text {
@@ -62,6 +62,11 @@ fn overflow(plan: Plan, stop: Stop) -> Text {
   }
 
   "overflows {at_step(plan, stop.step)}: {cause}"
+}
+
+fn reversal(study: Study) -> Text {
+  if not study.rewinds_exactly() { panic("a run didn't rewind to its start") }
+  "Each run was then taken backward, which restored every starting bit.\n"
 }
 
 fn recommendation(study: Study) -> Text {

@@ -76,8 +76,14 @@ pub fn Run.advance(edit self) {
   @steps += 1
 }
 
+pub fn Run.rewinds_exactly(self) -> Bool {
+  claim result
+
+  (@rewound() catch _ { return false }) == @start
+}
+
 // Returns the state that's reached by taking as many steps backward as the run has taken forward.
-pub fn Run.rewound(self) -> State {
+fn Run.rewound(self) -> State {
   // Running forward and then backward restores every starting bit.
   claim succeeds and result == @start
 

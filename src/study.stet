@@ -80,6 +80,14 @@ fn follow_all(edit trials: [Trial], reference: Run, tolerance: Fraction) {
   }
 }
 
+// Takes every run backward to its start. It's proved that they get there, but the report tells the
+// user that they did, so they really go.
+pub fn Study.rewinds_exactly(self) -> Bool {
+  claim result
+
+  @reference.rewinds_exactly() and @trials.all(trial => trial.run.rewinds_exactly())
+}
+
 // Returns the cheapest run that stayed within the tolerance. That's the reference if no other did.
 pub fn Study.recommended(self) -> read Run? {
   claim (result is none) == (@reference.overflow is not none)
