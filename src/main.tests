@@ -21,6 +21,20 @@ test "a report has each precision's fate, and a recommendation" with scenarios {
        4     8            0     all  stays within tolerance
        8    12            -       -  reference
 
+    Decimal digits that survive over time:
+    step   t  1 bit  2 bits  4 bits
+       0   0    all     all     all
+       2   4      0       0     all
+       4   8      0       0     all
+       6  12      0       0     all
+       8  16      0       0     all
+      10  20      0       0     all
+      12  24      0       0     all
+      14  28      0       0     all
+      16  32      0       -     all
+      18  36      0       -     all
+      20  40      0       -     all
+
     Each run was then taken backward, which restored every starting bit.
 
     Recommended: 4 fractional bits, with a word length of 8.

@@ -7,7 +7,13 @@ import ./study { Plan, Study }
 import ./trial { Trial }
 
 pub fn render(study: Study) -> Text {
-  [heading(study.plan), precision_table(study), reversal(study), recommendation(study)].join("\n")
+  [
+    heading(study.plan),
+    precision_table(study),
+    timeline(study),
+    reversal(study),
+    recommendation(study),
+  ].join("\n")
 }
 
 fn heading(plan: Plan) -> Text {
@@ -62,6 +68,22 @@ fn overflow(plan: Plan, stop: Stop) -> Text {
   }
 
   "overflows {at_step(plan, stop.step)}: {cause}"
+}
+
+fn timeline(study: Study) -> Text {
+  headings = study.trials.map(trial => trial.run.word().fraction_bits.with_noun("bit", "bits"))
+  var rows: List<List<Text>> = [["step", "t"] + headings]
+  for checkpoint in study.checkpoints {
+    cells =
+      checkpoint.worst_errors.map(worst => if worst is some(error) { digits(error) } else { "-" })
+    rows.push([checkpoint.step.with_commas(), "{time(study.plan, checkpoint.step)}"] + cells)
+  }
+
+  "Decimal digits that survive over time:\n{right_aligned(rows)}"
+}
+
+fn right_aligned(rows: [List<Text>]) -> Text {
+  unicode.format_table(rows, List.filled(rows[0].size, unicode.Align.right))
 }
 
 fn reversal(study: Study) -> Text {

@@ -1,4 +1,5 @@
 // Runs all the precisions side by side, and recommends one.
+import ./distance { Distance }
 import ./fraction { Fraction }
 import ./leapfrog { Physics }
 import ./precisions { Precisions }
@@ -22,10 +23,26 @@ fn Plan.word(self, fraction_bits: Bits) -> Word {
 
 fn Plan.start(self, bits: Bits) -> Run { Run(@stars, @physics, @word(bits)) }
 
+const checkpoint_intervals = 10
+
+fn Plan.is_checkpoint(self, step: Size) -> Bool {
+  step == @steps or step % @steps.ceil_div(checkpoint_intervals) == 0
+}
+
+// Each trial's worst error up to a step, or none if it has overflowed.
+pub data Checkpoint { step: Size, worst_errors: List<Distance?> }
+
+fn Checkpoint.new(step: Size, trials: [Trial]) -> Checkpoint {
+  worst_errors =
+    trials.map(trial => if trial.run.overflow is none { some(trial.worst_error) } else { none })
+  Checkpoint { step, worst_errors }
+}
+
 pub type Study {
   pub readonly plan: Plan,
   pub readonly reference: Run,
   pub readonly trials: List<Trial>,  // The cheapest is first.
+  pub readonly checkpoints: List<Checkpoint>,
 }
   claim @reference.overflow is not none or @reference.steps == @plan.steps
   claim @reference.word() == @plan.word(@plan.precisions.finest())
@@ -46,6 +63,7 @@ pub fn Study.conduct(plan: Plan) -> Study {
   var reference = plan.start(plan.precisions.finest())
   var trials =
     plan.precisions.coarser().map(bits => Trial(plan.start(bits), reference, plan.tolerance))
+  var checkpoints: List<Checkpoint> = [Checkpoint(0, trials)]
   while reference.overflow is none and reference.steps < plan.steps {
     invariant reference.steps <= plan.steps and plan.is_tried_by(trials, reference)
     invariant reference.word() == plan.word(plan.precisions.finest())
@@ -53,9 +71,10 @@ pub fn Study.conduct(plan: Plan) -> Study {
     reference.advance()
     if reference.overflow is not none { break }
     follow_all(edit trials, reference, plan.tolerance)
+    if plan.is_checkpoint(reference.steps) { checkpoints.push(Checkpoint(reference.steps, trials)) }
   }
 
-  Study { plan, reference, trials }
+  Study { plan, reference, trials, checkpoints }
 }
 
 fn follow_all(edit trials: [Trial], reference: Run, tolerance: Fraction) {

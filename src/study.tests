@@ -32,3 +32,9 @@ test "nothing is recommended if the reference overflows, though a coarse run doe
   expect study.trials[0].run.overflow is none and study.trials[0].run.steps == 63
   expect study.recommended() is none
 }
+
+test "checkpoints are evenly spaced, and include the start and the last step" {
+  (steps, expected) = each((0, "[0]"), (3, "[0, 1, 2, 3]"), (11, "[0, 2, 4, 6, 8, 10, 11]"))
+  study = lone_star("0", "2,8", steps: steps, tolerance: "1")
+  expect "{study.checkpoints.map(checkpoint => checkpoint.step)}" == expected
+}
