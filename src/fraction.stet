@@ -8,9 +8,11 @@ pub data Fraction { numerator: Integer, denominator: Integer } where denominator
 pub type Positive = Fraction where it.sign() > 0, "must be more than 0"
 pub type NonNegative = Fraction where it.sign() >= 0, "can't be negative"
 
-pub fn Fraction.whole(n: Int) -> Fraction {
-  Fraction { numerator: Integer.from_int(n), denominator: Integer.from_int(1) }
+pub fn Fraction.from_integer(take n: Integer) -> Fraction {
+  Fraction { numerator: n, denominator: Integer.from_int(1) }
 }
+
+pub fn Fraction.whole(n: Int) -> Fraction { Fraction.from_integer(Integer.from_int(n)) }
 
 pub fn Fraction.sign(self) -> Int { @numerator.sign() }
 

@@ -22,7 +22,7 @@ pub data Physics { gravity: Fraction, softening: Fraction, dt: Fraction }
 
 pub type Leapfrog {
   pub readonly word: Word,
-  masses: List<Fraction>,
+  pub readonly masses: List<Fraction>,
   half_dt: Fraction,
   gravity: Gravity,
 }

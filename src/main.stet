@@ -22,6 +22,7 @@ data Options {
   integer_bits: Bits = 15,  // a position or a momentum overflows at 2^N
   softening: NonNegative = Fraction.whole(0),  // the Plummer softening length
   gravity: NonNegative = Fraction.whole(1),  // the gravitational constant
+  final_stars: Bool,  // also print the stars at the end of the finest run
 }
 
 Options is cli.Cli {
@@ -65,7 +66,9 @@ fn main() -> u8 {
   if cluster.is_empty() { return complain(:bad_input, "there are no stars") }
 
   study = Study.conduct(options.plan(cluster))
-  io.with_stdout(add => add(report.render(study))) catch e {
+  var text = report.render(study)
+  if options.final_stars { text += "\n{report.final_stars(study)}" }
+  io.with_stdout(add => add(text)) catch e {
     return complain(:output_lost, "the output is incomplete: {e}")
   }
 

@@ -75,6 +75,19 @@ test "stars in one place need softening" with scenarios {
   })
 }
 
+test "the final stars have velocities, and not momenta" with scenarios {
+  expected = """
+    The reference's stars at step 3 (t = 1.5):
+    star      x      y  z    vx    vy  vz
+       1  1.375  -2.75  3  0.25  -0.5   0
+
+    """
+  with_tool(() => {
+    command = "- --bits 4,12 --dt 0.5 --steps 3 --tolerance 1 --final-stars"
+    expect run_command(command, input: "{header}5,1,-2,3,0.25,-0.5,0").stdout.ends_with(expected)
+  })
+}
+
 test "bad stars are refused" with scenarios {
   (file, input, message) = each(
     ("x", "", `"x": no such file or folder`),

@@ -111,3 +111,15 @@ fn recommendation(study: Study) -> Text {
 
   text
 }
+
+// Lists the stars where the reference ended, to enough places to tell any two positions apart.
+pub fn final_stars(study: Study) -> Text {
+  places = study.reference.word().fraction_bits.ceil_div(3)
+  var rows: List<List<Text>> = [["star", "x", "y", "z", "vx", "vy", "vz"]]
+  for index, star in study.reference.stars() {
+    numbers = [star.x, star.y, star.z, star.vx, star.vy, star.vz]
+    rows.push(["{index + 1}"] + numbers.map(number => number.to_decimal(places)))
+  }
+
+  "The reference's stars {at_step(study.plan, study.reference.steps)}:\n{right_aligned(rows)}"
+}

@@ -59,6 +59,25 @@ fn round_vector(x: Fraction, y: Fraction, z: Fraction, scale: Fraction) -> Vecto
 
 pub fn Run.word(self) -> Word { @leapfrog.word }
 
+// Returns the stars as they are now, exactly, in the user's units.
+pub fn Run.stars(self) -> List<Star> {
+  one = Fraction.whole(1).shifted(@word().fraction_bits)
+  List.filled_by(@leapfrog.masses.size, star => {
+    mass = @leapfrog.masses[star]
+    (x, y, z) = divide_vector(@state.positions[star], one)
+    (vx, vy, vz) = divide_vector(@state.momenta[star], mass.times(one))
+    Star { mass, x, y, z, vx, vy, vz }
+  })
+}
+
+fn divide_vector(vector: Vector, scale: Fraction) -> (Fraction, Fraction, Fraction) {
+  (
+    Fraction.from_integer(vector.x).over(scale),
+    Fraction.from_integer(vector.y).over(scale),
+    Fraction.from_integer(vector.z).over(scale),
+  )
+}
+
 // Takes one step forward. A run that overflows stays where it was, for good.
 pub fn Run.advance(edit self) {
   claim @word() == old @word() and @start == old @start
