@@ -19,3 +19,7 @@
    first step at which it did.
 5. Of the precisions that are good enough, I'm given the cheapest.
 6. The report never credits a precision with a digit that it lost.
+
+## Other rules
+- The rounded start is always compared, even if it doesn't fit its word, so a run can both depart
+  and overflow at step 0. A later step that overflows isn't compared.
