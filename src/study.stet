@@ -1,4 +1,5 @@
 // Runs all the precisions side by side, and recommends one.
+import parallel
 import ./distance { Distance }
 import ./fraction { Fraction }
 import ./leapfrog { Physics }
@@ -104,7 +105,8 @@ fn follow_all(edit trials: [Trial], reference: Run, tolerance: Fraction) {
 pub fn Study.rewinds_exactly(self) -> Bool {
   claim result
 
-  @reference.rewinds_exactly() and @trials.all(trial => trial.run.rewinds_exactly())
+  runs = [@reference] + @trials.map(trial => trial.run)
+  parallel.map(runs, run => run.rewinds_exactly()).all(is_exact => is_exact)
 }
 
 // Returns the cheapest run that stayed within the tolerance. That's the reference if no other did.
