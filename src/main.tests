@@ -54,6 +54,16 @@ test "recommending the reference comes with a warning" with scenarios {
   })
 }
 
+test "runs that agree only because nothing moves come with a warning" with scenarios {
+  // In both precisions, the first star's momentum rounds to 0, and so does the second's drift.
+  (mass, dt, tolerance) = each(("1e-9", "1", "10"), ("1", "1e-6", "1e-5"))
+  command = "- --bits 8,16 --dt {dt} --steps 100 --tolerance {tolerance}"
+  with_tool(() => {
+    ran = run_command(command, input: "{header}{mass},0,0,0,1,0,0")
+    expect ran.stdout.contains("a word length of 24.\nThe reference's own rounding might exceed")
+  })
+}
+
 test "nothing is recommended when the reference overflows" with scenarios {
   with_tool(() => {
     ran = run_command("lone.csv --bits 1,8 --dt 2 --steps 30 --tolerance 99 --integer-bits 3")

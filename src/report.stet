@@ -1,7 +1,6 @@
 // Puts a study into words and tables.
 import unicode
 import ./distance { Distance }
-import ./fraction { Fraction }
 import ./run { Run, Stop }
 import ./study { Plan, Study }
 import ./trial { Trial }
@@ -19,13 +18,11 @@ pub fn render(study: Study) -> Text {
 fn heading(plan: Plan) -> Text {
   stars = plan.stars.size.with_noun("star", "stars")
   steps = plan.steps.with_noun("step", "steps")
-  "{stars}, {steps} of {plan.physics.dt} to t = {time(plan, plan.steps)}, tolerance {plan.tolerance}\n"
+  "{stars}, {steps} of {plan.physics.dt} to t = {plan.time_at(plan.steps)}, tolerance {plan.tolerance}\n"
 }
 
-fn time(plan: Plan, step: Size) -> Fraction { plan.physics.dt.times(Fraction.whole(step)) }
-
 fn at_step(plan: Plan, step: Size) -> Text {
-  "at step {step.with_commas()} (t = {time(plan, step)})"
+  "at step {step.with_commas()} (t = {plan.time_at(step)})"
 }
 
 fn precision_table(study: Study) -> Text {
@@ -76,7 +73,7 @@ fn timeline(study: Study) -> Text {
   for checkpoint in study.checkpoints {
     cells =
       checkpoint.worst_errors.map(worst => if worst is some(error) { digits(error) } else { "-" })
-    rows.push([checkpoint.step.with_commas(), "{time(study.plan, checkpoint.step)}"] + cells)
+    rows.push([checkpoint.step.with_commas(), "{study.plan.time_at(checkpoint.step)}"] + cells)
   }
 
   "Decimal digits that survive over time:\n{right_aligned(rows)}"
@@ -106,7 +103,9 @@ fn recommendation(study: Study) -> Text {
   bits = word.fraction_bits.with_noun("fractional bit", "fractional bits")
   var text = "Recommended: {bits}, with a word length of {word.length().with_commas()}.\n"
   if word == study.reference.word() {
-    text += "That's the reference itself, which nothing has checked. Add a finer precision to confirm it.\n"
+    text += "That's the reference itself, which nothing has checked. Add a finer precision.\n"
+  } else if study.plan.has_coarse_reference() {
+    text += "The reference's own rounding might exceed the tolerance. Add a finer precision.\n"
   }
 
   text

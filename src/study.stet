@@ -24,6 +24,16 @@ fn Plan.word(self, fraction_bits: Bits) -> Word {
 
 fn Plan.start(self, bits: Bits) -> Run { Run(@stars, @physics, @word(bits)) }
 
+pub fn Plan.time_at(self, step: Size) -> Fraction { @physics.dt.times(Fraction.whole(step)) }
+
+// Runs can agree just because they all round a star's motion away. This estimates whether half of
+// the reference's last bit, lost from a position or a momentum at every step, could matter.
+pub fn Plan.has_coarse_reference(self) -> Bool {
+  lost = Fraction.whole(@steps + 1).over(Fraction.whole(2).shifted(@precisions.finest()))
+  lost.exceeds(@tolerance)
+    or @stars.any(star => lost.over(star.mass).times(@time_at(@steps)).exceeds(@tolerance))
+}
+
 const checkpoint_intervals = 10
 
 fn Plan.is_checkpoint(self, step: Size) -> Bool {
