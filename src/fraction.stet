@@ -84,8 +84,8 @@ pub fn Fraction.to_scientific(self) -> Text {
   }
 }
 
+// This leaves out `is_number`, with which the CSV reader would refuse a mass such as 1.989E+30.
 pub Fraction is Shown, FromText {
-  is_number = true
   misfit = "must be a number, such as 0.25 or 1e-6"
 
   // This is exact if the denominator is a power of ten, as it is in all that `read` returns.
