@@ -39,6 +39,7 @@ pub fn Leapfrog.new(word: Word, physics: Physics, take masses: List<Fraction>) -
 }
 
 pub spec fn State.is_in_range(self, word: Word) -> Bool {
+  opaque
   all_in_range(@positions, word) and all_in_range(@momenta, word)
 }
 
@@ -152,6 +153,7 @@ fn moved(vectors: [Vector], changes: [Vector], direction: Direction) -> List<Vec
 
 // Whether one step forward leads from `before` to `after`, with no overflow on the way.
 pub spec fn Leapfrog.steps_to(self, before: State, after: State) -> Bool {
+  opaque
   any drifted: State, kicked: State {
     @drifts_to(before, drifted) and @kicks_to(drifted, kicked) and @drifts_to(kicked, after)
   }

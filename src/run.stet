@@ -31,6 +31,9 @@ pub fn Run.new(stars: [Star], physics: Physics, word: Word) -> Run {
   start = round_stars(stars, word.fraction_bits)
   var overflow: Stop? = none
   start.check_range(word) catch cause { overflow = Stop { step: 0, cause } }
+
+  // Stated here, this keeps the proof of Run's claims short.
+  prove (overflow is none) == start.is_in_range(word)
   Run {
     leapfrog: Leapfrog(word, physics, stars.map(star => star.mass)),
     start,
