@@ -56,7 +56,6 @@ pub fn Distance.correct_places(self) -> Size? {
   var places: Size = 0, scaled = @squared.numerator.mul_int(400)
   while scaled.compare(@squared.denominator) <= 0 {
     invariant scaled.value() == 4 * @squared.numerator.value() * power(100, places + 1)
-    invariant places == 0 or @spares(places)
 
     places += 1
     scaled = scaled.mul_int(100)

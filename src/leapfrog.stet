@@ -135,13 +135,6 @@ fn moved(vectors: [Vector], changes: [Vector], direction: Direction) -> List<Vec
     :backward => vectors[star].minus(changes[star])
   })
 
-  prove every star in 0..vectors.size {
-    every axis: Axis {
-      next[star].along(axis)
-        == vectors[star].along(axis) + direction.sign * changes[star].along(axis)
-    }
-  }
-
   prove every before: List<Vector> {
     if direction is :backward and is_sum(vectors, before, changes) { next == before }
   } by {

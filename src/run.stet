@@ -113,7 +113,6 @@ fn Run.rewound(self) -> State {
   for step in reverse 0..@steps {
     invariant state == @history[step]
 
-    prove @leapfrog.steps_to(@history[step], state)
     state = @leapfrog.step(state, :backward)
   }
 

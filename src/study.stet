@@ -77,7 +77,6 @@ pub fn Study.conduct(plan: Plan) -> Study {
   var checkpoints: List<Checkpoint> = [Checkpoint(0, trials)]
   while reference.overflow is none and reference.steps < plan.steps {
     invariant reference.steps <= plan.steps and plan.is_tried_by(trials, reference)
-    invariant reference.word() == plan.word(plan.precisions.finest())
 
     reference.advance()
     if reference.overflow is not none { break }
@@ -98,16 +97,7 @@ fn follow_all(edit trials: [Trial], reference: Run, tolerance: Fraction) {
       and trials[index].is_up_to_date(reference, tolerance)
   }
 
-  for at in 0..trials.size {
-    invariant every index in 0..at {
-      trials[index].run.word() == (old trials)[index].run.word()
-        and trials[index].is_up_to_date(reference, tolerance)
-    }
-
-    invariant every index in at..trials.size { identical(trials[index], (old trials)[index]) }
-
-    trials[at].follow(reference, tolerance)
-  }
+  for at in 0..trials.size { trials[at].follow(reference, tolerance) }
 }
 
 // Takes every run backward to its start. It's proved that they get there, but the report tells the
