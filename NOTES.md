@@ -23,3 +23,19 @@
 ## Other rules
 - The rounded start is always compared, even if it doesn't fit its word, so a run can both depart
   and overflow at step 0. A later step that overflows isn't compared.
+- A run that overflows stays at its last good step, and is rewound from there. Its digits are shown
+  as `-`. If it's the reference, all the runs end there.
+- Only stored values can overflow, which includes a position halfway through a step. The products
+  and sums that lead to them are exact.
+- Two stars in the same place when the impulses are worked out, with no softening, count as an
+  overflow, since their pull is infinite.
+- An error that equals the tolerance is within it. A run that departs and comes back has departed.
+- A cheap precision that qualifies is recommended even if a finer one, other than the reference,
+  doesn't.
+- The report warns if half of the reference's last bit, lost at every step from a position or from
+  the lightest star's momentum, could add up to more than the tolerance.
+- Precisions may come in any order, and a repeated one counts once. Stars are numbered from 1.
+- There has to be a star. Masses and dt are positive, and the tolerance, ε and G aren't negative.
+  Other CSV columns are ignored.
+- A number has at most 5,000 digits and an exponent within ±5,000, and a count of bits is below
+  2^32. Time and memory run out long before that many bits.
