@@ -24,11 +24,15 @@
 - The rounded start is always compared, even if it doesn't fit its word, so a run can both depart
   and overflow at step 0. A later step that overflows isn't compared.
 - A run that overflows stays at its last good step, and is rewound from there. Its digits are shown
-  as `-`. If it's the reference, all the runs end there.
+  as `-`. If it's the reference, all the runs end there, and the first table has no digits.
 - Only stored values can overflow, which includes a position halfway through a step. The products
   and sums that lead to them are exact.
 - Two stars in the same place when the impulses are worked out, with no softening, count as an
   overflow, since their pull is infinite.
+- The cause that's given for an overflow is the first that the step meets, with the lowest-numbered
+  stars. At the start a position comes before a momentum, and in a step a collision does.
+- The table of digits over time has the start, the last step, and every nth step, where n is a tenth
+  of the steps, rounded up. Each row goes by the worst error up to its step.
 - An error that equals the tolerance is within it. A run that departs and comes back has departed.
 - A cheap precision that qualifies is recommended even if a finer one, other than the reference,
   doesn't.

@@ -2,22 +2,44 @@
 """Compares the built program, $PROGRAM, with a slow model of README.md's arithmetic.
 
 The model works on exact fractions in the user's units, and finds each star's impulses separately.
+It writes a report of its own, and the program's has to match it word for word.
 """
 import math
 import os
 import random
 import re
 import subprocess
-from collections import Counter
+from collections import Counter, namedtuple
+from decimal import Context, Decimal
 from fractions import Fraction
+
+# The (positions, momenta) at the start and after each step, and any overflow's step and cause.
+Run = namedtuple("Run", "bits history overflow_step cause")
+
+# The cases have to bring up a line that matches each of these, or they'd leave it unchecked.
+OUTCOMES = [
+    "stays within tolerance",
+    "within tolerance until the reference overflows",
+    "departs at step 0",
+    "departs at step [1-9]",
+    "departs .*; overflows",
+    "- overflows at step 0.*position",
+    "- overflows at step 0.*momentum",
+    "- overflows at step [1-9].*position",
+    "- overflows at step [1-9].*momentum",
+    "- overflows .*collide",
+    "Try more --integer-bits",
+    "Try some --softening",
+    "That's the reference itself",
+    "The reference's own rounding",
+]
 
 
 class Overflow(Exception):
     pass
 
 
-def simulate(stars, options, bits):
-    """Returns the (positions, momenta) at the start and after each step, and any overflow's step."""
+def simulate(stars, options, bits, steps):
     unit = Fraction(1, 2**bits)
     dt, gravity = Fraction(options["dt"]), Fraction(options["gravity"])
     softening_squared = math.ceil((Fraction(options["softening"]) / unit) ** 2) * unit**2
@@ -26,13 +48,14 @@ def simulate(stars, options, bits):
     def rounded(number):
         return round(number / unit) * unit
 
-    def stored(vectors):
-        if any(abs(part) >= 2 ** options["integer-bits"] for vector in vectors for part in vector):
-            raise Overflow
+    def stored(kind, vectors):
+        for number, vector in enumerate(vectors, 1):
+            if any(abs(part) >= 2 ** options["integer-bits"] for part in vector):
+                raise Overflow(f"{kind} of star {number}")
         return vectors
 
     def drift(positions, momenta):
-        return stored([
+        return stored("position", [
             [x + rounded(p / mass * dt / 2) for x, p in zip(position, momentum)]
             for mass, position, momentum in zip(masses, positions, momenta)
         ])
@@ -44,7 +67,7 @@ def simulate(stars, options, bits):
             offset = [there - here for here, there in zip(positions[star], positions[other])]
             squared = sum(part**2 for part in offset) + softening_squared
             if squared == 0:
-                raise Overflow
+                raise Overflow(f"stars {star + 1} and {other + 1} collide")
             distance = math.isqrt(int(squared / unit**2)) * unit
             size = gravity * masses[star] * masses[other] / squared * dt
             momentum = [p + rounded(size * part / distance) for p, part in zip(momentum, offset)]
@@ -54,21 +77,22 @@ def simulate(stars, options, bits):
     momenta = [[rounded(star[0] * v) for v in star[4:]] for star in stars]
     history, step = [(positions, momenta)], 0
     try:
-        stored(positions + momenta)
-        for step in range(1, options["steps"] + 1):
+        stored("position", positions)
+        stored("momentum", momenta)
+        for step in range(1, steps + 1):
             positions = drift(positions, momenta)
-            momenta = stored([kicked(star, positions, p) for star, p in enumerate(momenta)])
-            positions = drift(positions, momenta)
+            momenta = [kicked(star, positions, p) for star, p in enumerate(momenta)]
+            positions = drift(positions, stored("momentum", momenta))
             history.append((positions, momenta))
-    except Overflow:
-        return history, step
-    return history, None
+    except Overflow as cause:
+        return Run(bits, history, step, str(cause))
+    return Run(bits, history, None, None)
 
 
-def squared_errors(history, reference):
+def squared_errors(run, reference):
     return [
         max(sum((a - b) ** 2 for a, b in zip(mine, theirs)) for mine, theirs in zip(coarse, fine))
-        for (coarse, _), (fine, _) in zip(history, reference)
+        for (coarse, _), (fine, _) in zip(run.history, reference.history)
     ]
 
 
@@ -78,9 +102,116 @@ def digits(error_squared):
     return str(sum(error_squared <= Fraction(1, 2 * 10**place) ** 2 for place in range(1, 100)))
 
 
-def number_after(words, text):
-    found = re.search(words + r" (\d+)", text)
-    return int(found[1]) if found else None
+def two_digit_root(squared):
+    if squared == 0:
+        return "0"
+    # A denominator of 2^n needs n places, so the division is exact and only the root is rounded.
+    exact = Context(prec=1000).divide(squared.numerator, squared.denominator)
+    return f"{Context(prec=2).sqrt(exact):.1e}".replace("+", "")
+
+
+def plain(number):
+    return f"{Decimal(number).normalize():f}"
+
+
+def counted(count, noun):
+    return f"{count} {noun}" if count == 1 else f"{count} {noun}s"
+
+
+def time_at(step, options):
+    return plain(step * Decimal(options["dt"]))
+
+
+def at_step(step, options):
+    return f"at step {step} (t = {time_at(step, options)})"
+
+
+def overflow(run, options):
+    return f"overflows {at_step(run.overflow_step, options)}: {run.cause}"
+
+
+def departure(run, reference, options):
+    limit = Fraction(options["tolerance"]) ** 2
+    errors = squared_errors(run, reference)
+    return next((step for step, error in enumerate(errors) if error > limit), None)
+
+
+def word_length(run, options):
+    return 1 + options["integer-bits"] + run.bits
+
+
+def precision_table(trials, reference, options):
+    yield "bits word worst error digits result"
+    for run in trials:
+        events = []
+        if (step := departure(run, reference, options)) is not None:
+            events.append(f"departs {at_step(step, options)}")
+        if run.cause:
+            events.append(overflow(run, options))
+        if not events and reference.cause:
+            events.append("within tolerance until the reference overflows")
+
+        worst = max(squared_errors(run, reference))
+        surviving = "-" if run.cause or reference.cause else digits(worst)
+        result = "; ".join(events) or "stays within tolerance"
+        yield f"{run.bits} {word_length(run, options)} {two_digit_root(worst)} {surviving} {result}"
+
+    result = f"reference; {overflow(reference, options)}" if reference.cause else "reference"
+    yield f"{reference.bits} {word_length(reference, options)} - - {result}"
+
+
+def digits_over_time(trials, reference, options):
+    def cell(run, step):
+        if run.cause and run.overflow_step <= step:
+            return "-"
+        return digits(max(squared_errors(run, reference)[:step + 1]))
+
+    yield "Decimal digits that survive over time:"
+    yield "step t " + " ".join(counted(run.bits, "bit") for run in trials)
+    last = options["steps"]
+    for step in [*range(0, last, math.ceil(last / 10) or 1), last]:
+        if step < len(reference.history):
+            yield f"{step} {time_at(step, options)} " + " ".join(cell(run, step) for run in trials)
+
+
+def recommendation(stars, trials, reference, options):
+    if reference.cause:
+        remedy = "some --softening" if "collide" in reference.cause else "more --integer-bits"
+        yield f"Nothing is recommended, because the reference overflows. Try {remedy}."
+        return
+
+    good = [run for run in trials if not run.cause and departure(run, reference, options) is None]
+    best = min(good + [reference], key=lambda run: word_length(run, options))
+    bits = counted(best.bits, "fractional bit")
+    yield f"Recommended: {bits}, with a word length of {word_length(best, options)}."
+
+    # Half a bit is lost at the start and at each step. From a momentum, it moves the star all run.
+    lost = Fraction(options["steps"] + 1, 2) / 2**reference.bits
+    drift = lost / min(star[0] for star in stars) * options["steps"] * Fraction(options["dt"])
+    if best is reference:
+        yield "That's the reference itself, which nothing has checked. Add a finer precision."
+    elif max(lost, drift) > Fraction(options["tolerance"]):
+        yield "The reference's own rounding might exceed the tolerance. Add a finer precision."
+
+
+def model_report(stars, trials, reference, options):
+    """Returns the report's lines, up to the rows of the final stars, with no columns lined up."""
+    steps = options["steps"]
+    return [
+        f"{counted(len(stars), 'star')}, {counted(steps, 'step')} of {plain(options['dt'])}"
+        f" to t = {time_at(steps, options)}, tolerance {plain(options['tolerance'])}",
+        "",
+        *precision_table(trials, reference, options),
+        "",
+        *digits_over_time(trials, reference, options),
+        "",
+        "Each run was then taken backward, which restored every starting bit.",
+        "",
+        *recommendation(stars, trials, reference, options),
+        "",
+        f"The reference's stars {at_step(len(reference.history) - 1, options)}:",
+        "star x y z vx vy vz",
+    ]
 
 
 def check_final_stars(report, stars, state, bits):
@@ -93,40 +224,19 @@ def check_final_stars(report, stars, state, bits):
 
 def check(stars, precisions, options, ran):
     """Checks a report against the model, and returns the kinds of outcome that were in it."""
-    lines = dict(zip(precisions, ran.stdout.splitlines()[3:]))
     *coarser, finest = precisions
-    reference, overflow = simulate(stars, options, finest)
-    check_final_stars(ran.stdout, stars, reference[-1], finest)
-    assert number_after("overflows at step", lines[finest]) == overflow
-    if overflow is not None:
-        assert ran.returncode == 1 and "Recommended" not in ran.stdout
-        return ["the reference overflows"]
+    reference = simulate(stars, options, finest, options["steps"])
+    trials = [simulate(stars, options, bits, len(reference.history) - 1) for bits in coarser]
 
-    good, outcomes = [finest], []
-    for bits in coarser:
-        history, overflow = simulate(stars, options, bits)
-        errors = squared_errors(history, reference)
-        limit = Fraction(options["tolerance"]) ** 2
-        departure = next((step for step, error in enumerate(errors) if error > limit), None)
-        assert number_after("overflows at step", lines[bits]) == overflow
-        assert number_after("departs at step", lines[bits]) == departure
-
-        worst, surviving = lines[bits].split()[2:4]
-        assert surviving == (digits(max(errors)) if overflow is None else "-")
-        assert math.isclose(float(worst), math.sqrt(max(errors)), rel_tol=0.05)
-        if overflow is not None:
-            outcomes.append("overflows at the start" if overflow == 0 else "overflows later")
-        elif departure is not None:
-            outcomes.append("departs")
-        else:
-            outcomes.append("stays")
-            good.append(bits)
-
-    assert ran.returncode == 0 and number_after("Recommended:", ran.stdout) == min(good)
-    return outcomes
+    expected = model_report(stars, trials, reference, options)
+    lines = [" ".join(line.split()) for line in ran.stdout.splitlines()[:-len(stars)]]
+    assert lines == expected, "the model's report is:\n" + "\n".join(expected)
+    assert (ran.returncode, ran.stderr) == (1 if reference.cause else 0, "")
+    check_final_stars(ran.stdout, stars, reference.history[-1], finest)
+    return [outcome for outcome in OUTCOMES if any(re.search(outcome, line) for line in lines)]
 
 
-def try_random_case(rng):
+def scattered_case(rng):
     rows = [
         [f"{rng.uniform(0.05, 2):.2f}"] + [f"{rng.uniform(-1, 1):.3f}" for _ in range(6)]
         for _ in range(rng.randint(1, 4))
@@ -140,7 +250,32 @@ def try_random_case(rng):
         "softening": rng.choice(["0", "0.05", "1"]),
         "gravity": rng.choice(["0", "1", "4.3"]),
     }
-    command = [os.environ["PROGRAM"], "-", "--final-stars", "--bits", ",".join(map(str, precisions))]
+    return rows, precisions, options
+
+
+def lined_up_case(rng):
+    """Round numbers on one axis bring ties, collisions, and errors that equal the tolerance."""
+    axis, rows = rng.randrange(3), []
+    for _ in range(rng.randint(1, 5)):
+        row = [rng.choice(["0.125", "1", "2"])] + ["0"] * 6
+        row[1 + axis], row[4 + axis] = str(rng.randint(-12, 12) / 8), str(rng.randint(-4, 4) / 8)
+        rows.append(row)
+    options = {
+        "dt": rng.choice(["0.25", "1", "2"]),
+        "steps": rng.choice([1, 2, 3, 7, 10, 11, 20, 21, 31]),
+        "tolerance": rng.choice(["0", "0.125", "0.25", "0.5", "1", "4"]),
+        "integer-bits": rng.choice([1, 2, 3, 15]),
+        "softening": rng.choice(["0", "0", "0.01"]),
+        "gravity": rng.choice(["0", "0.125", "1"]),
+    }
+    return rows, sorted(rng.sample(range(9), rng.randint(2, 4))), options
+
+
+def try_case(make_case, rng):
+    rows, precisions, options = make_case(rng)
+    given = precisions + rng.sample(precisions, rng.randint(0, 1))
+    rng.shuffle(given)
+    command = [os.environ["PROGRAM"], "-", "--final-stars", "--bits", ",".join(map(str, given))]
     command += [f"--{name}={value}" for name, value in options.items()]
     table = "mass,x,y,z,vx,vy,vz\n" + "\n".join(",".join(row) for row in rows)
     ran = subprocess.run(command, input=table, capture_output=True, text=True)
@@ -151,6 +286,9 @@ def try_random_case(rng):
         raise
 
 
-seen = Counter(outcome for seed in range(300) for outcome in try_random_case(random.Random(seed)))
-assert len(seen) == 5, f"some kind of outcome never came up: {seen}"
+seen = Counter()
+for seed in range(300):
+    for make_case in (scattered_case, lined_up_case):
+        seen.update(try_case(make_case, random.Random(seed)))
+assert len(seen) == len(OUTCOMES), f"these never came up: {set(OUTCOMES) - set(seen)}"
 print(seen)
