@@ -1,12 +1,15 @@
 // Exact fractions. The user's numbers are kept as these, so that no float rounds them before a
 // precision does.
-import big { Integer }
+import big { Integer, is_rounded_quotient, power }
 
 // A fraction isn't kept in lowest terms, so `==` doesn't compare values.
 pub data Fraction { numerator: Integer, denominator: Integer } where denominator.sign() > 0
 
 pub type Positive = Fraction where it.sign() > 0, "must be more than 0"
 pub type NonNegative = Fraction where it.sign() >= 0, "can't be negative"
+
+pub spec fn Fraction.top(self) -> Int { @numerator.value() }
+pub spec fn Fraction.bottom(self) -> Int { @denominator.value() }
 
 pub fn Fraction.from_integer(take n: Integer) -> Fraction {
   Fraction { numerator: n, denominator: Integer.from_int(1) }
@@ -21,6 +24,8 @@ pub fn Fraction.exceeds(self, other: Fraction) -> Bool {
 }
 
 pub fn Fraction.times(self, other: Fraction) -> Fraction {
+  claim result.top() == @top() * other.top() and result.bottom() == @bottom() * other.bottom()
+
   Fraction {
     numerator: @numerator.mul(other.numerator),
     denominator: @denominator.mul(other.denominator),
@@ -29,16 +34,21 @@ pub fn Fraction.times(self, other: Fraction) -> Fraction {
 
 pub fn Fraction.over(self, divisor: Fraction) -> Fraction {
   require divisor.sign() > 0
+  claim result.top() == @top() * divisor.bottom() and result.bottom() == @bottom() * divisor.top()
 
   @times(Fraction { numerator: divisor.denominator, denominator: divisor.numerator })
 }
 
 // Returns this times 2^bits.
 pub fn Fraction.shifted(self, bits: Size) -> Fraction {
+  claim result.top() == @top() * power(2, bits) and result.bottom() == @bottom()
+
   Fraction { numerator: @numerator.shl(bits), denominator: @denominator }
 }
 
 pub fn Fraction.rounded(self, rounding: Round) -> Integer {
+  claim is_rounded_quotient(result.value(), @top(), @bottom(), rounding)
+
   @numerator.div_rounded(@denominator, rounding) else panic("a denominator is positive")
 }
 

@@ -1,5 +1,5 @@
 // The impulses that stars give each other in one step, in fixed point.
-import big { Integer }
+import big { Integer, Nat, power }
 import ./fraction { Fraction }
 import ./vector { Axis, Vector, total_along }
 import ./word { Bits, Overflow }
@@ -8,8 +8,12 @@ pub type Gravity {
   strength: Fraction,  // G dt 2^(3 bits), which leaves an impulse in units of the last bit.
   softening_squared: Integer,
 }
+  claim @softening_squared.value() >= 0
 
 pub fn Gravity.new(constant: Fraction, softening: Fraction, dt: Fraction, bits: Bits) -> Gravity {
+  claim result.is_for(constant, softening, dt, bits)
+  claim result.is_softened() == (softening.top() != 0)
+
   Gravity {
     strength: constant.times(dt).shifted(3 * bits),
     // This rounds up, so that a coarse precision doesn't lose the softening altogether.
@@ -17,9 +21,42 @@ pub fn Gravity.new(constant: Fraction, softening: Fraction, dt: Fraction, bits: 
   }
 }
 
+pub spec fn Gravity.is_for(
+  self,
+  constant: Fraction,
+  softening: Fraction,
+  dt: Fraction,
+  bits: Int,
+) -> Bool {
+  opaque
+  @strength.top() == constant.top() * dt.top() * power(2, 3 * bits)
+    and @strength.bottom() == constant.bottom() * dt.bottom()
+    and big.is_rounded_quotient(
+      @softening_squared.value(),
+      softening.top() * softening.top() * power(2, 2 * bits),
+      softening.bottom() * softening.bottom(),
+      :ceiling,
+    )
+}
+
+pub spec fn Gravity.is_softened(self) -> Bool { @softening_squared.value() > 0 }
+
 // Returns G m1 m2 dt d / (d² + softening²)^(3/2), rounded, which is the impulse on a star from
 // another at the offset d. It's none if the pull is infinite.
 fn Gravity.impulse(self, mass_product: Fraction, offset: Vector) -> Vector? {
+  claim (result is none) == (offset.dot(offset) == 0 and not @is_softened())
+  claim if result is some(impulse) {
+    any squared: Nat {
+      squared.value() == offset.dot(offset) + @softening_squared.value()
+        and squared.sqrt() returns _
+        and impulse.is_scaled(
+          offset,
+          @strength.top() * mass_product.top(),
+          @strength.bottom() * mass_product.bottom() * squared.value() * squared.sqrt().value(),
+        )
+    }
+  }
+
   distance_squared = offset.length_squared().add(@softening_squared)
   if distance_squared.is_zero() { return none }
   distance = distance_squared.magnitude.sqrt().to_integer()

@@ -28,7 +28,7 @@ pub type Leapfrog {
 }
 
 pub fn Leapfrog.new(word: Word, physics: Physics, take masses: List<Fraction>) -> Leapfrog {
-  claim result.word == word
+  claim result.word == word and result.masses == old masses and result.obeys(physics)
 
   Leapfrog {
     word,
@@ -36,6 +36,15 @@ pub fn Leapfrog.new(word: Word, physics: Physics, take masses: List<Fraction>) -
     half_dt: physics.dt.over(Fraction.whole(2)),
     gravity: Gravity(physics.gravity, physics.softening, physics.dt, word.fraction_bits),
   }
+}
+
+// Whether the constants that a step uses were worked out from this physics.
+pub spec fn Leapfrog.obeys(self, physics: Physics) -> Bool {
+  opaque
+  @half_dt.top() == physics.dt.top()
+    and @half_dt.bottom() == 2 * physics.dt.bottom()
+    and @gravity.is_for(physics.gravity, physics.softening, physics.dt, @word.fraction_bits)
+    and @gravity.is_softened() == (physics.softening.top() != 0)
 }
 
 pub spec fn State.is_in_range(self, word: Word) -> Bool {
@@ -99,6 +108,16 @@ fn Leapfrog.half_drift(self, state: State, direction: Direction) -> State {
 }
 
 fn Leapfrog.displacements(self, momenta: [Vector]) -> List<Vector> {
+  // Each star moves by p / m × dt / 2, rounded.
+  claim result.size == momenta.size and every star in 0..momenta.size {
+    @masses.get(star) is some(mass)
+      and result[star].is_scaled(
+        momenta[star],
+        @half_dt.top() * mass.bottom(),
+        @half_dt.bottom() * mass.top(),
+      )
+  }
+
   List.filled_by(momenta.size, star => momenta[star].scaled(@half_dt.over(@masses[star])))
 }
 

@@ -36,12 +36,30 @@ pub fn Vector.shifted(self, bits: Size) -> Vector {
   Vector { x: @x.shl(bits), y: @y.shl(bits), z: @z.shl(bits) }
 }
 
-pub fn Vector.length_squared(self) -> Integer { @x.mul(@x).add(@y.mul(@y)).add(@z.mul(@z)) }
+pub fn Vector.length_squared(self) -> Integer {
+  claim result.value() == @dot(self)
+
+  @x.mul(@x).add(@y.mul(@y)).add(@z.mul(@z))
+}
+
+pub spec fn Vector.dot(self, other: Vector) -> Int {
+  @along(:x) * other.along(:x) + @along(:y) * other.along(:y) + @along(:z) * other.along(:z)
+}
 
 // Multiplies exactly, and then rounds each component to the nearest integer. Ties go to the even
 // one, which favors no direction in space.
 pub fn Vector.scaled(self, factor: Fraction) -> Vector {
+  claim result.is_scaled(self, factor.top(), factor.bottom())
+
   Vector { x: scale(@x, factor), y: scale(@y, factor), z: scale(@z, factor) }
+}
+
+// Whether this is `vector` times top / bottom, rounded to the nearest.
+pub spec fn Vector.is_scaled(self, vector: Vector, top: Int, bottom: Int) -> Bool {
+  opaque
+  every axis: Axis {
+    big.is_rounded_quotient(@along(axis), vector.along(axis) * top, bottom, :half_even)
+  }
 }
 
 fn scale(n: Integer, factor: Fraction) -> Integer {
