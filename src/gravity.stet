@@ -1,7 +1,7 @@
 // The impulses that stars give each other in one step, in fixed point.
 import big { Integer, Nat, power }
 import ./fraction { Fraction }
-import ./vector { Axis, Vector, total_along }
+import ./vector { Axis, Vector, scaling_keeps_opposites, total_along }
 import ./word { Bits, Overflow }
 
 pub type Gravity {
@@ -46,15 +46,7 @@ pub spec fn Gravity.is_softened(self) -> Bool { @softening_squared.value() > 0 }
 fn Gravity.impulse(self, mass_product: Fraction, offset: Vector) -> Vector? {
   claim (result is none) == (offset.dot(offset) == 0 and not @is_softened())
   claim if result is some(impulse) {
-    any squared: Nat {
-      squared.value() == offset.dot(offset) + @softening_squared.value()
-        and squared.sqrt() returns _
-        and impulse.is_scaled(
-          offset,
-          @strength.top() * mass_product.top(),
-          @strength.bottom() * mass_product.bottom() * squared.value() * squared.sqrt().value(),
-        )
-    }
+    any squared: Nat { @is_impulse(impulse, mass_product, offset, squared) }
   }
 
   distance_squared = offset.length_squared().add(@softening_squared)
@@ -65,6 +57,52 @@ fn Gravity.impulse(self, mass_product: Fraction, offset: Vector) -> Vector? {
   offset.scaled(Fraction { numerator: pull.numerator, denominator })
 }
 
+// The law of gravity, where `squared` is d² + softening². Its root is the library's, which isn't
+// proved.
+spec fn Gravity.is_impulse(
+  self,
+  impulse: Vector,
+  mass_product: Fraction,
+  offset: Vector,
+  squared: Nat,
+) -> Bool {
+  squared.value() == offset.dot(offset) + @softening_squared.value()
+    and squared.sqrt() returns _
+    and impulse.is_scaled(
+      offset,
+      @strength.top() * mass_product.top(),
+      @strength.bottom() * mass_product.bottom() * squared.value() * squared.sqrt().value(),
+    )
+}
+
+// A pair's impulse is worked out for just one of its stars. From the other's side, the same law
+// would give exactly the opposite, so it doesn't matter which comes first.
+pub proof fn Gravity.is_mutual(self, mass_product: Fraction, offset: Vector, opposite: Vector) {
+  require opposite.is_opposite(offset)
+  claim if @impulse(mass_product, offset) is some(pull)
+      and @impulse(mass_product, opposite) is some(reaction) {
+    reaction.is_opposite(pull)
+  }
+
+  prove opposite.dot(opposite) == offset.dot(offset)
+  prove every pull: Vector, reaction: Vector, one: Nat, other: Nat {
+    if @is_impulse(pull, mass_product, offset, one)
+        and @is_impulse(reaction, mass_product, opposite, other) {
+      reaction.is_opposite(pull)
+    }
+  } by {
+    one.equals_by_value(other)
+    scaling_keeps_opposites(
+      pull,
+      reaction,
+      offset,
+      opposite,
+      @strength.top() * mass_product.top(),
+      @strength.bottom() * mass_product.bottom() * one.value() * one.sqrt().value(),
+    )
+  }
+}
+
 // Returns the sum of the impulses on each star.
 pub fn Gravity.impulses(self, masses: [Fraction], positions: [Vector]) -> List<Vector> {
   require masses.size == positions.size
@@ -73,9 +111,22 @@ pub fn Gravity.impulses(self, masses: [Fraction], positions: [Vector]) -> List<V
     every axis: Axis { total_along(result, axis) == 0 }
   }
 
+  // Each star gets exactly one impulse from each of the others.
+  claim if succeeds {
+    every star in 0..positions.size {
+      every axis: Axis {
+        result[star].along(axis) == @gains(masses, positions, star, positions.size, axis)
+      }
+    }
+  }
+
   var totals = List.filled(positions.size, Vector.of(0, 0, 0))
   for star in 0..positions.size {
+    invariant @has_reached(totals, masses, positions, star, star + 1)
+
     for other in star + 1..positions.size {
+      invariant @has_reached(totals, masses, positions, star, other)
+
       impulse = @impulse(masses[star].times(masses[other]), positions[other].minus(positions[star]))
         else fail Overflow.collision(star, other)
       exchange(edit totals, star, other, impulse)
@@ -85,12 +136,70 @@ pub fn Gravity.impulses(self, masses: [Fraction], positions: [Vector]) -> List<V
   totals
 }
 
+// Whether `totals` has the impulses of just the pairs that come before (first, second).
+spec fn Gravity.has_reached(
+  self,
+  totals: [Vector],
+  masses: [Fraction],
+  positions: [Vector],
+  first: Int,
+  second: Int,
+) -> Bool {
+  every star in 0..totals.size {
+    count = if star < first {
+      totals.size
+    } else if star == first {
+      second
+    } else if star < second {
+      first + 1
+    } else {
+      first
+    }
+
+    every axis: Axis {
+      totals[star].along(axis) == @gains(masses, positions, star, count, axis)
+    }
+  }
+}
+
+// What a star gains from the first `count` stars.
+spec fn Gravity.gains(
+  self,
+  masses: [Fraction],
+  positions: [Vector],
+  star: Int,
+  count: Int,
+  axis: Axis,
+) -> Int {
+  range_list(0, count).sum(other => @gain(masses, positions, star, other, axis))
+}
+
+// What a star gains from another. The later of the two loses what the earlier one gains.
+spec fn Gravity.gain(
+  self,
+  masses: [Fraction],
+  positions: [Vector],
+  star: Int,
+  other: Int,
+  axis: Axis,
+) -> Int {
+  (first, second) = (min(star, other), max(star, other))
+  if not (0 <= first < second < min(masses.size, positions.size)) { return 0 }
+  impulse = @impulse(masses[first].times(masses[second]), positions[second].minus(positions[first]))
+    else return 0
+  if star == first { impulse.along(axis) } else { -impulse.along(axis) }
+}
+
 // A pair's impulse is rounded once, and one star gains exactly what the other loses.
 fn exchange(edit totals: [Vector], gainer: Size, loser: Size, impulse: Vector) {
   require gainer < loser < totals.size
   claim every axis: Axis {
     totals[gainer].along(axis) == (old totals)[gainer].along(axis) + impulse.along(axis)
       and totals[loser].along(axis) == (old totals)[loser].along(axis) - impulse.along(axis)
+  }
+
+  claim every star in 0..totals.size {
+    star == gainer or star == loser or totals[star] == (old totals)[star]
   }
 
   claim every axis: Axis { total_along(totals, axis) == total_along(old totals, axis) }

@@ -29,3 +29,19 @@ test "it doesn't matter which star of a pair comes first" (x: i16, y: i16, z: i1
   expect field.impulses(masses, positions).reversed()
     == field.impulses(masses.reversed(), positions.reversed())
 }
+
+test "in a crowd, a star gets what each of the others would give it alone" (places: List<[i8; 3]>) {
+  field = gravity("0.1", 6)
+  masses = List.filled_by(places.size, star => number("{star}.3"))
+  positions = places.map(place => Vector.of(place[0], place[1], place[2]))
+  for star, total in field.impulses(masses, positions) {
+    var expected = Vector.of(0, 0, 0)
+    for other in 0..places.size {
+      if other == star { continue }
+      pair = field.impulses([masses[star], masses[other]], [positions[star], positions[other]])
+      expected = expected.plus(pair[0])
+    }
+
+    expect total == expected
+  }
+}

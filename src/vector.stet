@@ -71,6 +71,38 @@ pub spec fn total_along(vectors: [Vector], axis: Axis) -> Int {
   vectors.sum(vector => vector.along(axis))
 }
 
+pub spec fn Vector.is_opposite(self, other: Vector) -> Bool {
+  every axis: Axis { @along(axis) == -other.along(axis) }
+}
+
+pub proof fn scaling_keeps_opposites(
+  scaled: Vector,
+  scaled_opposite: Vector,
+  vector: Vector,
+  opposite: Vector,
+  top: Int,
+  bottom: Int,
+) {
+  require opposite.is_opposite(vector)
+  require scaled.is_scaled(vector, top, bottom), scaled_opposite.is_scaled(opposite, top, bottom)
+  claim scaled_opposite.is_opposite(scaled)
+
+  prove every axis: Axis { scaled_opposite.along(axis) == -scaled.along(axis) } by {
+    rounding_is_symmetric(
+      scaled.along(axis),
+      scaled_opposite.along(axis),
+      vector.along(axis) * top,
+      bottom,
+    )
+  }
+}
+
+proof fn rounding_is_symmetric(one: Int, other: Int, dividend: Int, divisor: Int) {
+  require big.is_rounded_quotient(one, dividend, divisor, :half_even)
+  require big.is_rounded_quotient(other, -dividend, divisor, :half_even)
+  claim other == -one
+}
+
 pub proof fn Vector.equals_by_value(self, other: Vector) {
   require @along(:x) == other.along(:x),
     @along(:y) == other.along(:y),
