@@ -44,11 +44,12 @@ pub spec fn Gravity.is_softened(self) -> Bool { @softening_squared.value() > 0 }
 // Returns G m1 m2 dt d / (d² + softening²)^(3/2), rounded, which is the impulse on a star from
 // another at the offset d. It's none if the pull is infinite.
 fn Gravity.impulse(self, mass_product: Fraction, offset: Vector) -> Vector? {
-  claim (result is none) == (offset.dot(offset) == 0 and not @is_softened())
+  claim (result is none) == (offset.is_zero() and not @is_softened())
   claim if result is some(impulse) {
     any squared: Nat { @is_impulse(impulse, mass_product, offset, squared) }
   }
 
+  proof offset.has_length_unless_zero()
   distance_squared = offset.length_squared().add(@softening_squared)
   if distance_squared.is_zero() { return none }
   distance = distance_squared.magnitude.sqrt().to_integer()
@@ -111,6 +112,17 @@ pub fn Gravity.impulses(self, masses: [Fraction], positions: [Vector]) -> List<V
     every axis: Axis { total_along(result, axis) == 0 }
   }
 
+  // It fails if two stars collide, and only then.
+  claim if fails cause {
+    cause is :collision(star, other) and @collide(positions, star, other)
+  }
+
+  claim if succeeds {
+    every star in 0..positions.size {
+      every other in 0..positions.size { not @collide(positions, star, other) }
+    }
+  }
+
   // Each star gets exactly one impulse from each of the others.
   claim if succeeds {
     every star in 0..positions.size {
@@ -123,9 +135,13 @@ pub fn Gravity.impulses(self, masses: [Fraction], positions: [Vector]) -> List<V
   var totals = List.filled(positions.size, Vector.of(0, 0, 0))
   for star in 0..positions.size {
     invariant @has_reached(totals, masses, positions, star, star + 1)
+    invariant every first in 0..star {
+      every second in 0..positions.size { not @collide(positions, first, second) }
+    }
 
     for other in star + 1..positions.size {
       invariant @has_reached(totals, masses, positions, star, other)
+      invariant every second in 0..other { not @collide(positions, star, second) }
 
       impulse = @impulse(masses[star].times(masses[other]), positions[other].minus(positions[star]))
         else fail Overflow.collision(star, other)
@@ -134,6 +150,12 @@ pub fn Gravity.impulses(self, masses: [Fraction], positions: [Vector]) -> List<V
   }
 
   totals
+}
+
+pub spec fn Gravity.collide(self, positions: [Vector], star: Int, other: Int) -> Bool {
+  0 <= star < other < positions.size
+    and not @is_softened()
+    and every axis: Axis { positions[star].along(axis) == positions[other].along(axis) }
 }
 
 // Whether `totals` has the impulses of just the pairs that come before (first, second).

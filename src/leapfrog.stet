@@ -56,8 +56,18 @@ spec fn all_in_range(vectors: [Vector], word: Word) -> Bool {
   every vector in vectors { word.in_range(vector) }
 }
 
+// Whether the position or momentum that `cause` names doesn't fit.
+pub spec fn State.is_out_of_range(self, word: Word, cause: Overflow) -> Bool {
+  match cause {
+    :position(star) => @positions.get(star) is some(position) and not word.in_range(position)
+    :momentum(star) => @momenta.get(star) is some(momentum) and not word.in_range(momentum)
+    :collision(_, _) => false
+  }
+}
+
 pub fn State.check_range(self, word: Word) {
   claim succeeds == @is_in_range(word)
+  claim if fails cause { @is_out_of_range(word, cause) }
 
   if @positions.find_where(position => not word.holds(position)) is some(star) {
     fail Overflow.position(star)
@@ -86,6 +96,15 @@ pub fn Leapfrog.step(self, state: State, direction: Direction) -> State {
     if direction is :backward and @steps_to(before, state) { succeeds and result == before }
   }
 
+  // A step forward only fails for the cause that it gives, and never when it could have been taken.
+  claim if direction is :forward and state.is_in_range(@word) and fails cause {
+    @overflows(state, cause)
+  }
+
+  claim every after: State {
+    if direction is :forward and @steps_to(state, after) { succeeds and result == after }
+  }
+
   drifted = @half_drift(state, direction)
   kicked = @kick(drifted, direction)
   @half_drift(kicked, direction)
@@ -99,6 +118,14 @@ fn Leapfrog.half_drift(self, state: State, direction: Direction) -> State {
 
   claim every before: State {
     if direction is :backward and @drifts_to(before, state) { succeeds and result == before }
+  }
+
+  claim if direction is :forward and state.is_in_range(@word) and fails cause {
+    @drift_overflows(state, cause)
+  }
+
+  claim every after: State {
+    if direction is :forward and @drifts_to(state, after) { succeeds and result == after }
   }
 
   displacements = @displacements(state.momenta)
@@ -131,6 +158,14 @@ fn Leapfrog.kick(self, state: State, direction: Direction) -> State {
     if direction is :backward and @kicks_to(before, state) { succeeds and result == before }
   }
 
+  claim if direction is :forward and state.is_in_range(@word) and fails cause {
+    @kick_overflows(state, cause)
+  }
+
+  claim every after: State {
+    if direction is :forward and @kicks_to(state, after) { succeeds and result == after }
+  }
+
   impulses = @gravity.impulses(@masses, state.positions)
   next = State { ..copy state, momenta: moved(state.momenta, impulses, direction) }
   next.check_range(@word)
@@ -142,6 +177,10 @@ fn moved(vectors: [Vector], changes: [Vector], direction: Direction) -> List<Vec
   claim if direction is :forward { is_sum(result, vectors, changes) }
   claim every before: List<Vector> {
     if direction is :backward and is_sum(vectors, before, changes) { result == before }
+  }
+
+  claim every after: List<Vector> {
+    if direction is :forward and is_sum(after, vectors, changes) { result == after }
   }
 
   claim every axis: Axis {
@@ -158,6 +197,12 @@ fn moved(vectors: [Vector], changes: [Vector], direction: Direction) -> List<Vec
     if direction is :backward and is_sum(vectors, before, changes) { next == before }
   } by {
     sums_cancel(vectors, next, before, changes)
+  }
+
+  prove every after: List<Vector> {
+    if direction is :forward and is_sum(after, vectors, changes) { next == after }
+  } by {
+    sums_agree(next, after, vectors, changes)
   }
 
   next
@@ -188,6 +233,36 @@ spec fn Leapfrog.kicks_to(self, before: State, after: State) -> Bool {
     and is_sum(after.momenta, before.momenta, impulses)
 }
 
+// Whether `cause` really happens in a step forward from `before`, in one of its three parts.
+pub spec fn Leapfrog.overflows(self, before: State, cause: Overflow) -> Bool {
+  opaque
+  @drift_overflows(before, cause) or any drifted: State {
+    @drifts_to(before, drifted)
+      and (@kick_overflows(drifted, cause) or any kicked: State {
+        @kicks_to(drifted, kicked) and @drift_overflows(kicked, cause)
+      })
+  }
+}
+
+spec fn Leapfrog.drift_overflows(self, before: State, cause: Overflow) -> Bool {
+  cause is :position(star)
+    and star < before.positions.size
+    and @displacements(before.momenta) returns _
+    and @word.overflows_sum(before.positions[star], @displacements(before.momenta)[star])
+}
+
+spec fn Leapfrog.kick_overflows(self, before: State, cause: Overflow) -> Bool {
+  match cause {
+    :position(_) => false
+    :momentum(star) => star < before.momenta.size
+      and before.positions.size == @masses.size
+      and @gravity.impulses(@masses, before.positions) returns impulses
+      and impulses.get(star) is some(impulse)
+      and @word.overflows_sum(before.momenta[star], impulse)
+    :collision(star, other) => @gravity.collide(before.positions, star, other)
+  }
+}
+
 spec fn is_sum(sums: [Vector], left: [Vector], right: [Vector]) -> Bool {
   sums.size == left.size and sums.size == right.size and every star in 0..sums.size {
     every axis: Axis {
@@ -198,6 +273,15 @@ spec fn is_sum(sums: [Vector], left: [Vector], right: [Vector]) -> Bool {
 
 proof fn sums_cancel(sums: [Vector], one: [Vector], other: [Vector], changes: [Vector]) {
   require is_sum(sums, one, changes), is_sum(sums, other, changes)
+  claim one == other
+
+  prove every star in 0..one.size { one[star] == other[star] } by {
+    one[star].equals_by_value(other[star])
+  }
+}
+
+proof fn sums_agree(one: [Vector], other: [Vector], vectors: [Vector], changes: [Vector]) {
+  require is_sum(one, vectors, changes), is_sum(other, vectors, changes)
   claim one == other
 
   prove every star in 0..one.size { one[star] == other[star] } by {

@@ -24,9 +24,17 @@ pub type Run {
   claim if @overflow is none {
     every past in @history { past.is_in_range(@leapfrog.word) }
   }
+  // None is made up.
+  claim if @overflow is some(stop) {
+    if stop.step == 0 {
+      @steps == 0 and @start.is_out_of_range(@leapfrog.word, stop.cause)
+    } else {
+      stop.step == @steps + 1 and @leapfrog.overflows(@state, stop.cause)
+    }
+  }
 
 pub fn Run.new(stars: [Star], physics: Physics, word: Word) -> Run {
-  claim result.steps == 0 and result.word() == word
+  claim result.last_step() == 0 and result.word() == word
 
   start = round_stars(stars, word.fraction_bits)
   var overflow: Stop? = none
@@ -62,6 +70,11 @@ fn round_vector(x: Fraction, y: Fraction, z: Fraction, scale: Fraction) -> Vecto
 
 pub fn Run.word(self) -> Word { @leapfrog.word }
 
+// The last step that the run has taken, or overflowed in.
+pub spec fn Run.last_step(self) -> Int {
+  if @overflow is some(stop) { stop.step } else { @steps }
+}
+
 // Returns the stars as they are now, exactly, in the user's units.
 pub fn Run.stars(self) -> List<Star> {
   one = Fraction.whole(1).shifted(@word().fraction_bits)
@@ -85,6 +98,7 @@ fn divide_vector(vector: Vector, scale: Fraction) -> (Fraction, Fraction, Fracti
 pub fn Run.advance(edit self) {
   claim @word() == old @word() and @start == old @start
   claim if old @overflow is not none { @overflow == old @overflow }
+  claim if old @overflow is none { @last_step() == old @steps + 1 }
   claim @history == if @overflow is none { old @history + [@state] } else { old @history }
 
   if @overflow is not none { return }

@@ -56,6 +56,7 @@ pub type Study {
   pub readonly checkpoints: List<Checkpoint>,
 }
   claim @reference.overflow is not none or @reference.steps == @plan.steps
+  claim @reference.last_step() <= @plan.steps
   claim @reference.word() == @plan.word(@plan.precisions.finest())
   claim @plan.is_tried_by(@trials, @reference)
 
@@ -76,7 +77,7 @@ pub fn Study.conduct(plan: Plan) -> Study {
     plan.precisions.coarser().map(bits => Trial(plan.start(bits), reference, plan.tolerance))
   var checkpoints: List<Checkpoint> = [Checkpoint(0, trials)]
   while reference.overflow is none and reference.steps < plan.steps {
-    invariant reference.steps <= plan.steps and plan.is_tried_by(trials, reference)
+    invariant reference.last_step() <= plan.steps and plan.is_tried_by(trials, reference)
 
     reference.advance()
     if reference.overflow is not none { break }
@@ -90,6 +91,7 @@ pub fn Study.conduct(plan: Plan) -> Study {
 fn follow_all(edit trials: [Trial], reference: Run, tolerance: Fraction) {
   proved require every trial in trials {
     trial.has_compared(trial.run.steps + 1, reference, tolerance)
+      and trial.run.last_step() <= reference.steps
   }
 
   claim every index in 0..trials.size {

@@ -11,6 +11,7 @@ pub type Trial {
 
 pub fn Trial.new(take run: Run, reference: Run, tolerance: Fraction) -> Trial {
   require run.steps == 0, reference.steps == 0
+  proved require run.last_step() == 0
   require run.word().fraction_bits <= reference.word().fraction_bits
   claim result.run.word() == (old run).word() and result.is_up_to_date(reference, tolerance)
 
@@ -22,6 +23,7 @@ pub fn Trial.new(take run: Run, reference: Run, tolerance: Fraction) -> Trial {
 // Takes the step that the reference has just taken.
 pub fn Trial.follow(edit self, reference: Run, tolerance: Fraction) {
   proved require @has_compared(@run.steps + 1, reference, tolerance)
+  proved require @run.last_step() <= reference.steps
   require @run.overflow is not none or @run.steps + 1 == reference.steps
   claim @run.word() == old @run.word() and @is_up_to_date(reference, tolerance)
 
@@ -47,6 +49,7 @@ fn Trial.compare(edit self, reference: Run, tolerance: Fraction) {
 // Whether the trial has been compared at every step that the reference took, until it overflowed.
 pub spec fn Trial.is_up_to_date(self, reference: Run, tolerance: Fraction) -> Bool {
   (@run.overflow is not none or @run.steps == reference.steps)
+    and @run.last_step() <= reference.steps
     and @has_compared(@run.steps + 1, reference, tolerance)
 }
 

@@ -71,6 +71,12 @@ pub spec fn total_along(vectors: [Vector], axis: Axis) -> Int {
   vectors.sum(vector => vector.along(axis))
 }
 
+pub spec fn Vector.is_zero(self) -> Bool { @along(:x) == 0 and @along(:y) == 0 and @along(:z) == 0 }
+
+pub proof fn Vector.has_length_unless_zero(self) {
+  claim @dot(self) >= 0 and (@dot(self) == 0) == @is_zero()
+}
+
 pub spec fn Vector.is_opposite(self, other: Vector) -> Bool {
   every axis: Axis { @along(axis) == -other.along(axis) }
 }

@@ -23,6 +23,13 @@ pub spec fn Word.in_range(self, vector: Vector) -> Bool {
     and -limit < vector.along(:z) < limit
 }
 
+pub spec fn Word.overflows_sum(self, vector: Vector, change: Vector) -> Bool {
+  limit = power(2, @integer_bits + @fraction_bits)
+  any axis: Axis {
+    not (-limit < vector.along(axis) + change.along(axis) < limit)
+  }
+}
+
 pub fn Word.holds(self, vector: Vector) -> Bool {
   claim result == @in_range(vector)
 
