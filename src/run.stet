@@ -1,4 +1,5 @@
 // A simulation of the stars at one precision.
+import big { is_rounded_quotient }
 import ./fraction { Fraction }
 import ./leapfrog { Leapfrog, Physics, State }
 import ./stars { Star }
@@ -34,7 +35,7 @@ pub type Run {
   }
 
 pub fn Run.new(stars: [Star], physics: Physics, word: Word) -> Run {
-  claim result.last_step() == 0 and result.word() == word
+  claim result.last_step() == 0 and result.word() == word and result.solves(stars, physics)
 
   start = round_stars(stars, word.fraction_bits)
   var overflow: Stop? = none
@@ -53,6 +54,8 @@ pub fn Run.new(stars: [Star], physics: Physics, word: Word) -> Run {
 }
 
 fn round_stars(stars: [Star], bits: Bits) -> State {
+  claim is_rounded_start(result, stars, bits)
+
   one = Fraction.whole(1).shifted(bits)
   State {
     positions: stars.map(star => round_vector(star.x, star.y, star.z, one)),
@@ -61,11 +64,56 @@ fn round_stars(stars: [Star], bits: Bits) -> State {
 }
 
 fn round_vector(x: Fraction, y: Fraction, z: Fraction, scale: Fraction) -> Vector {
+  claim is_rounded(result, x, y, z, scale.top(), scale.bottom())
+
   Vector {
     x: x.times(scale).rounded(:half_even),
     y: y.times(scale).rounded(:half_even),
     z: z.times(scale).rounded(:half_even),
   }
+}
+
+// Whether the run has these stars' masses, started from them, and obeys this physics.
+pub spec fn Run.solves(self, stars: [Star], physics: Physics) -> Bool {
+  @leapfrog.masses == stars.map(star => star.mass)
+    and is_rounded_start(@start, stars, @leapfrog.word.fraction_bits)
+    and @leapfrog.obeys(physics)
+}
+
+// Whether each position and momentum is the nearest to the star's own that the precision has.
+spec fn is_rounded_start(start: State, stars: [Star], bits: Int) -> Bool {
+  opaque
+  one = big.power(2, bits)
+  start.positions.size == stars.size and every at, star in stars {
+    is_rounded(start.positions[at], star.x, star.y, star.z, one, 1)
+      and is_rounded(
+        start.momenta[at],
+        star.vx,
+        star.vy,
+        star.vz,
+        star.mass.top() * one,
+        star.mass.bottom(),
+      )
+  }
+}
+
+// Whether `vector` is (x, y, z) times top / bottom, rounded to the nearest.
+spec fn is_rounded(
+  vector: Vector,
+  x: Fraction,
+  y: Fraction,
+  z: Fraction,
+  top: Int,
+  bottom: Int,
+) -> Bool {
+  opaque
+  is_rounded_quotient(vector.along(:x), x.top() * top, x.bottom() * bottom, :half_even)
+    and is_rounded_quotient(vector.along(:y), y.top() * top, y.bottom() * bottom, :half_even)
+    and is_rounded_quotient(vector.along(:z), z.top() * top, z.bottom() * bottom, :half_even)
+}
+
+pub spec fn Run.has_setup_of(self, other: Run) -> Bool {
+  identical(@leapfrog, other.leapfrog) and @start == other.start
 }
 
 pub fn Run.word(self) -> Word { @leapfrog.word }
@@ -96,7 +144,7 @@ fn divide_vector(vector: Vector, scale: Fraction) -> (Fraction, Fraction, Fracti
 
 // Takes one step forward. A run that overflows stays where it was, for good.
 pub fn Run.advance(edit self) {
-  claim @word() == old @word() and @start == old @start
+  claim @has_setup_of(old self)
   claim if old @overflow is not none { @overflow == old @overflow }
   claim if old @overflow is none { @last_step() == old @steps + 1 }
   claim @history == if @overflow is none { old @history + [@state] } else { old @history }

@@ -57,14 +57,20 @@ pub type Study {
 }
   claim @reference.overflow is not none or @reference.steps == @plan.steps
   claim @reference.last_step() <= @plan.steps
-  claim @reference.word() == @plan.word(@plan.precisions.finest())
+  claim @plan.is_run_by(@reference, @plan.precisions.bits.size - 1)
   claim @plan.is_tried_by(@trials, @reference)
+
+// Whether a run solves this plan's problem, at the precision that has this index.
+spec fn Plan.is_run_by(self, run: Run, index: Int) -> Bool {
+  run.solves(@stars, @physics)
+    and run.word().integer_bits == @integer_bits
+    and @precisions.bits.get(index) == run.word().fraction_bits
+}
 
 // Whether each coarser precision has a trial, which has been compared with all of the reference.
 spec fn Plan.is_tried_by(self, trials: [Trial], reference: Run) -> Bool {
   trials.size == @precisions.bits.size - 1 and every index in 0..trials.size {
-    trials[index].run.word() == @word(@precisions.bits[index])
-      and trials[index].is_up_to_date(reference, @tolerance)
+    @is_run_by(trials[index].run, index) and trials[index].is_up_to_date(reference, @tolerance)
   }
 }
 
@@ -78,6 +84,7 @@ pub fn Study.conduct(plan: Plan) -> Study {
   var checkpoints: List<Checkpoint> = [Checkpoint(0, trials)]
   while reference.overflow is none and reference.steps < plan.steps {
     invariant reference.last_step() <= plan.steps and plan.is_tried_by(trials, reference)
+    invariant plan.is_run_by(reference, plan.precisions.bits.size - 1)
 
     reference.advance()
     if reference.overflow is not none { break }
@@ -95,7 +102,7 @@ fn follow_all(edit trials: [Trial], reference: Run, tolerance: Fraction) {
   }
 
   claim every index in 0..trials.size {
-    trials[index].run.word() == (old trials)[index].run.word()
+    trials[index].run.has_setup_of((old trials)[index].run)
       and trials[index].is_up_to_date(reference, tolerance)
   }
 

@@ -13,7 +13,7 @@ pub fn Trial.new(take run: Run, reference: Run, tolerance: Fraction) -> Trial {
   require run.steps == 0, reference.steps == 0
   proved require run.last_step() == 0
   require run.word().fraction_bits <= reference.word().fraction_bits
-  claim result.run.word() == (old run).word() and result.is_up_to_date(reference, tolerance)
+  claim result.run.has_setup_of(old run) and result.is_up_to_date(reference, tolerance)
 
   var trial = Trial { run, departure: none, worst_error: Distance { squared: Fraction.whole(0) } }
   trial.compare(reference, tolerance)
@@ -25,7 +25,7 @@ pub fn Trial.follow(edit self, reference: Run, tolerance: Fraction) {
   proved require @has_compared(@run.steps + 1, reference, tolerance)
   proved require @run.last_step() <= reference.steps
   require @run.overflow is not none or @run.steps + 1 == reference.steps
-  claim @run.word() == old @run.word() and @is_up_to_date(reference, tolerance)
+  claim @run.has_setup_of(old @run) and @is_up_to_date(reference, tolerance)
 
   @run.advance()
   if @run.overflow is none { @compare(reference, tolerance) }
