@@ -19,6 +19,11 @@ pub fn Distance.between(
     result.is_beyond(limit) == are_apart(coarse, coarse_bits, fine, fine_bits, limit)
   }
 
+  claim result.is_gap(
+    largest_gap(coarse.positions, fine.positions, fine_bits - coarse_bits),
+    fine_bits,
+  )
+
   extra_bits = fine_bits - coarse_bits
   var largest = Integer.from_int(0)
   for star, position in coarse.positions {
@@ -35,6 +40,7 @@ pub fn Distance.between(
     if gap.compare(largest) > 0 { largest = gap }
   }
 
+  prove largest.value() == largest_gap(coarse.positions, fine.positions, extra_bits)
   Distance {
     squared: Fraction { numerator: largest, denominator: Integer.from_int(1).shl(2 * fine_bits) },
   }
@@ -90,6 +96,61 @@ pub spec fn are_apart(
     gap = gap_squared(coarse.positions[star], fine.positions[star], fine_bits - coarse_bits)
     has_root_beyond(gap, power(2, 2 * fine_bits), limit)
   }
+}
+
+// Whether this distance's square is `gap`, where a length is counted in units of 2^-bits.
+pub spec fn Distance.is_gap(self, gap: Int, bits: Int) -> Bool {
+  opaque
+  @squared.top() * power(2, 2 * bits) == gap * @squared.bottom()
+}
+
+// The largest squared gap of any star in any pair of states, or 0 if there's none.
+pub spec fn worst_gap(coarse: [State], fine: [State], extra_bits: Int) -> Int {
+  claim result >= 0
+  claim every step in 0..min(coarse.size, fine.size) {
+    largest_gap(coarse[step].positions, fine[step].positions, extra_bits) <= result
+  }
+
+  claim result == 0 or any step in 0..min(coarse.size, fine.size) {
+    largest_gap(coarse[step].positions, fine[step].positions, extra_bits) == result
+  }
+
+  last = min(coarse.size, fine.size) - 1
+  if last < 0 { return 0 }
+  max(
+    worst_gap(coarse[..last], fine[..last], extra_bits),
+    largest_gap(coarse[last].positions, fine[last].positions, extra_bits),
+  )
+}
+
+// The largest squared gap between a star's two positions, or 0 if there are no stars.
+pub spec fn largest_gap(coarse: [Vector], fine: [Vector], extra_bits: Int) -> Int {
+  claim result >= 0
+  claim every star in 0..min(coarse.size, fine.size) {
+    gap_squared(coarse[star], fine[star], extra_bits) <= result
+  }
+
+  claim result == 0 or any star in 0..min(coarse.size, fine.size) {
+    gap_squared(coarse[star], fine[star], extra_bits) == result
+  }
+
+  last = min(coarse.size, fine.size) - 1
+  if last < 0 { return 0 }
+  max(
+    largest_gap(coarse[..last], fine[..last], extra_bits),
+    gap_squared(coarse[last], fine[last], extra_bits),
+  )
+}
+
+pub proof fn gaps_keep_order(
+  one: Distance,
+  one_gap: Int,
+  other: Distance,
+  other_gap: Int,
+  bits: Int,
+) {
+  require one.is_gap(one_gap, bits), other.is_gap(other_gap, bits)
+  claim one.squared.is_above(other.squared) == (one_gap > other_gap)
 }
 
 spec fn gap_squared(coarse: Vector, fine: Vector, extra_bits: Int) -> Int {

@@ -20,7 +20,13 @@ pub fn Fraction.whole(n: Int) -> Fraction { Fraction.from_integer(Integer.from_i
 pub fn Fraction.sign(self) -> Int { @numerator.sign() }
 
 pub fn Fraction.exceeds(self, other: Fraction) -> Bool {
+  claim result == @is_above(other)
+
   @numerator.mul(other.denominator).compare(other.numerator.mul(@denominator)) > 0
+}
+
+pub spec fn Fraction.is_above(self, other: Fraction) -> Bool {
+  @top() * other.bottom() > other.top() * @bottom()
 }
 
 pub fn Fraction.times(self, other: Fraction) -> Fraction {

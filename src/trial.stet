@@ -1,5 +1,5 @@
 // A run that's compared with the finest one, the reference, at the start and after every step.
-import ./distance { Distance, are_apart }
+import ./distance { Distance, are_apart, gaps_keep_order, largest_gap, worst_gap }
 import ./fraction { Fraction }
 import ./run { Run }
 
@@ -43,6 +43,11 @@ fn Trial.compare(edit self, reference: Run, tolerance: Fraction) {
     reference.word().fraction_bits,
   )
   if @departure is none and error.exceeds(tolerance) { @departure = @run.steps }
+  spec extra_bits = reference.word().fraction_bits - @run.word().fraction_bits
+  spec gap = largest_gap(@run.state.positions, reference.state.positions, extra_bits)
+  spec earlier = worst_gap_of(@run, reference, @run.steps)
+  prove worst_gap_of(@run, reference, @run.steps + 1) == max(earlier, gap)
+  proof gaps_keep_order(error, gap, @worst_error, earlier, reference.word().fraction_bits)
   if error.squared.exceeds(@worst_error.squared) { @worst_error = error }
 }
 
@@ -53,9 +58,9 @@ pub spec fn Trial.is_up_to_date(self, reference: Run, tolerance: Fraction) -> Bo
     and @has_compared(@run.steps + 1, reference, tolerance)
 }
 
-// Whether `departure` is right for the first `count` states of the two runs.
+// Whether `departure` and `worst_error` are right for the first `count` states of the two runs.
 pub spec fn Trial.has_compared(self, count: Int, reference: Run, tolerance: Fraction) -> Bool {
-  count <= reference.steps + 1 and match @departure {
+  is_worst_error(@worst_error, @run, reference, count) and match @departure {
     none => every step in 0..count { not has_strayed(@run, reference, step, tolerance) }
     some(first) => first < count
       and has_strayed(@run, reference, first, tolerance)
@@ -67,4 +72,16 @@ pub spec fn has_strayed(run: Run, reference: Run, step: Int, tolerance: Fraction
   run.history.get(step) is some(coarse)
     and reference.history.get(step) is some(fine)
     and are_apart(coarse, run.word().fraction_bits, fine, reference.word().fraction_bits, tolerance)
+}
+
+// Whether `error` is the furthest that any star has been from its place in the reference, over the
+// first `count` states of the two runs.
+pub spec fn is_worst_error(error: Distance, run: Run, reference: Run, count: Int) -> Bool {
+  0 <= count <= min(run.steps, reference.steps) + 1
+    and error.is_gap(worst_gap_of(run, reference, count), reference.word().fraction_bits)
+}
+
+spec fn worst_gap_of(run: Run, reference: Run, count: Int) -> Int {
+  extra_bits = reference.word().fraction_bits - run.word().fraction_bits
+  worst_gap(run.history[..count], reference.history[..count], extra_bits)
 }
