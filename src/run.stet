@@ -112,8 +112,20 @@ spec fn is_rounded(
     and is_rounded_quotient(vector.along(:z), z.top() * top, z.bottom() * bottom, :half_even)
 }
 
-pub spec fn Run.has_setup_of(self, other: Run) -> Bool {
-  identical(@leapfrog, other.leapfrog) and @start == other.start
+// Whether this is the same run as `earlier`, and nothing that had happened by then has changed.
+pub spec fn Run.continues(self, earlier: Run) -> Bool {
+  identical(@leapfrog, earlier.leapfrog)
+    and @start == earlier.start
+    and earlier.history.is_prefix_of(@history)
+    and if earlier.overflow is none {
+      not @has_overflowed_by(earlier.steps)
+    } else {
+      @overflow == earlier.overflow
+    }
+}
+
+pub spec fn Run.has_overflowed_by(self, step: Int) -> Bool {
+  @overflow is some(stop) and stop.step <= step
 }
 
 pub fn Run.word(self) -> Word { @leapfrog.word }
@@ -144,8 +156,7 @@ fn divide_vector(vector: Vector, scale: Fraction) -> (Fraction, Fraction, Fracti
 
 // Takes one step forward. A run that overflows stays where it was, for good.
 pub fn Run.advance(edit self) {
-  claim @has_setup_of(old self)
-  claim if old @overflow is not none { @overflow == old @overflow }
+  claim @continues(old self)
   claim if old @overflow is none { @last_step() == old @steps + 1 }
   claim @history == if @overflow is none { old @history + [@state] } else { old @history }
 

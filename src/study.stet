@@ -1,6 +1,6 @@
 // Runs all the precisions side by side, and recommends one.
 import parallel
-import ./distance { Distance }
+import ./checkpoint { Checkpoint, checkpoints_stay_true }
 import ./fraction { Fraction }
 import ./leapfrog { Physics }
 import ./precisions { Precisions }
@@ -40,15 +40,6 @@ fn Plan.is_checkpoint(self, step: Size) -> Bool {
   step == @steps or step % @steps.ceil_div(checkpoint_intervals) == 0
 }
 
-// Each trial's worst error up to a step, or none if it has overflowed.
-pub data Checkpoint { step: Size, worst_errors: List<Distance?> }
-
-fn Checkpoint.new(step: Size, trials: [Trial]) -> Checkpoint {
-  worst_errors =
-    trials.map(trial => if trial.run.overflow is none { some(trial.worst_error) } else { none })
-  Checkpoint { step, worst_errors }
-}
-
 pub type Study {
   pub readonly plan: Plan,
   pub readonly reference: Run,
@@ -59,6 +50,7 @@ pub type Study {
   claim @reference.last_step() <= @plan.steps
   claim @plan.is_run_by(@reference, @plan.precisions.bits.size - 1)
   claim @plan.is_tried_by(@trials, @reference)
+  claim every checkpoint in @checkpoints { checkpoint.is_true_of(@trials, @reference) }
 
 // Whether a run solves this plan's problem, at the precision that has this index.
 spec fn Plan.is_run_by(self, run: Run, index: Int) -> Bool {
@@ -81,15 +73,20 @@ pub fn Study.conduct(plan: Plan) -> Study {
   var reference = plan.start(plan.precisions.finest())
   var trials =
     plan.precisions.coarser().map(bits => Trial(plan.start(bits), reference, plan.tolerance))
-  var checkpoints: List<Checkpoint> = [Checkpoint(0, trials)]
+  var checkpoints: List<Checkpoint> = [Checkpoint(trials, reference)]
   while reference.overflow is none and reference.steps < plan.steps {
     invariant reference.last_step() <= plan.steps and plan.is_tried_by(trials, reference)
     invariant plan.is_run_by(reference, plan.precisions.bits.size - 1)
+    invariant every checkpoint in checkpoints { checkpoint.is_true_of(trials, reference) }
 
+    spec earlier_reference = reference
+    spec earlier_trials = trials
     reference.advance()
+    proof checkpoints_stay_true(checkpoints, trials, earlier_reference, trials, reference)
     if reference.overflow is not none { break }
     follow_all(edit trials, reference, plan.tolerance)
-    if plan.is_checkpoint(reference.steps) { checkpoints.push(Checkpoint(reference.steps, trials)) }
+    proof checkpoints_stay_true(checkpoints, earlier_trials, earlier_reference, trials, reference)
+    if plan.is_checkpoint(reference.steps) { checkpoints.push(Checkpoint(trials, reference)) }
   }
 
   Study { plan, reference, trials, checkpoints }
@@ -102,7 +99,7 @@ fn follow_all(edit trials: [Trial], reference: Run, tolerance: Fraction) {
   }
 
   claim every index in 0..trials.size {
-    trials[index].run.has_setup_of((old trials)[index].run)
+    trials[index].run.continues((old trials)[index].run)
       and trials[index].is_up_to_date(reference, tolerance)
   }
 

@@ -38,3 +38,14 @@ test "checkpoints are evenly spaced, and include the start and the last step" {
   study = lone_star("0", "2,8", steps: steps, tolerance: "1")
   expect "{study.checkpoints.map(checkpoint => checkpoint.step)}" == expected
 }
+
+test "a checkpoint keeps the worst error so far, though the runs have come back together" {
+  // The star starts 1/8 off, is 0 off after one step, and then falls behind by 1/8 in each.
+  study = Study.conduct(Plan {
+    ..lone_star("0", "2,8", steps: 4, tolerance: "1").plan,
+    stars: cluster(["1, 0,-0.125,0, 0,0.0625,0"]),
+  })
+
+  errors = study.checkpoints.filter_map(checkpoint => checkpoint.worst_errors[0])
+  expect "{errors}" == "[1.2e-1, 1.2e-1, 1.2e-1, 2.5e-1, 3.8e-1]"
+}

@@ -13,7 +13,7 @@ pub fn Trial.new(take run: Run, reference: Run, tolerance: Fraction) -> Trial {
   require run.steps == 0, reference.steps == 0
   proved require run.last_step() == 0
   require run.word().fraction_bits <= reference.word().fraction_bits
-  claim result.run.has_setup_of(old run) and result.is_up_to_date(reference, tolerance)
+  claim identical(result.run, old run) and result.is_up_to_date(reference, tolerance)
 
   var trial = Trial { run, departure: none, worst_error: Distance { squared: Fraction.whole(0) } }
   trial.compare(reference, tolerance)
@@ -25,7 +25,7 @@ pub fn Trial.follow(edit self, reference: Run, tolerance: Fraction) {
   proved require @has_compared(@run.steps + 1, reference, tolerance)
   proved require @run.last_step() <= reference.steps
   require @run.overflow is not none or @run.steps + 1 == reference.steps
-  claim @run.has_setup_of(old @run) and @is_up_to_date(reference, tolerance)
+  claim @run.continues(old @run) and @is_up_to_date(reference, tolerance)
 
   @run.advance()
   if @run.overflow is none { @compare(reference, tolerance) }
@@ -53,9 +53,16 @@ fn Trial.compare(edit self, reference: Run, tolerance: Fraction) {
 
 // Whether the trial has been compared at every step that the reference took, until it overflowed.
 pub spec fn Trial.is_up_to_date(self, reference: Run, tolerance: Fraction) -> Bool {
-  (@run.overflow is not none or @run.steps == reference.steps)
-    and @run.last_step() <= reference.steps
-    and @has_compared(@run.steps + 1, reference, tolerance)
+  @is_level_with(reference) and @has_compared(@run.steps + 1, reference, tolerance)
+}
+
+// Whether the run has taken just the reference's steps, or overflowed in one of them.
+pub spec fn Trial.is_level_with(self, reference: Run) -> Bool {
+  if @run.overflow is none {
+    @run.steps == reference.steps
+  } else {
+    @run.has_overflowed_by(reference.steps)
+  }
 }
 
 // Whether `departure` and `worst_error` are right for the first `count` states of the two runs.
