@@ -1,4 +1,6 @@
 // How far apart two states are, and how many digits they share.
+part proofs/distance
+
 import big { Integer, power }
 import ./fraction { Fraction }
 import ./leapfrog { State }
@@ -142,17 +144,6 @@ pub spec fn largest_gap(coarse: [Vector], fine: [Vector], extra_bits: Int) -> In
   )
 }
 
-pub proof fn gaps_keep_order(
-  one: Distance,
-  one_gap: Int,
-  other: Distance,
-  other_gap: Int,
-  bits: Int,
-) {
-  require one.is_gap(one_gap, bits), other.is_gap(other_gap, bits)
-  claim one.squared.is_above(other.squared) == (one_gap > other_gap)
-}
-
 spec fn gap_squared(coarse: Vector, fine: Vector, extra_bits: Int) -> Int {
   scale = power(2, extra_bits)
   square(coarse.along(:x) * scale - fine.along(:x))
@@ -169,8 +160,27 @@ spec fn has_root_beyond(numerator: Int, denominator: Int, limit: Fraction) -> Bo
 }
 
 // Whether this is at most 0.5 / 10^places.
-spec fn Distance.spares(self, places: Int) -> Bool {
+pub spec fn Distance.spares(self, places: Int) -> Bool {
   4 * @squared.numerator.value() * power(100, places) <= @squared.denominator.value()
+}
+
+// Whether no star's two positions differ by more than half a unit in this decimal place.
+pub spec fn share_place(
+  coarse: State,
+  coarse_bits: Int,
+  fine: State,
+  fine_bits: Int,
+  place: Int,
+) -> Bool {
+  opaque
+  every star in 0..min(coarse.positions.size, fine.positions.size) {
+    gap = gap_squared(coarse.positions[star], fine.positions[star], fine_bits - coarse_bits)
+    spares_place(gap, fine_bits, place)
+  }
+}
+
+spec fn spares_place(gap: Int, bits: Int, place: Int) -> Bool {
+  4 * gap * power(100, place) <= power(2, 2 * bits)
 }
 
 spec fn square(n: Int) -> Int { n * n }

@@ -1,5 +1,5 @@
 // A run that's compared with the finest one, the reference, at the start and after every step.
-import ./distance { Distance, are_apart, gaps_keep_order, largest_gap, worst_gap }
+import ./distance { Distance, are_apart, gaps_keep_order, largest_gap, share_place, worst_gap }
 import ./fraction { Fraction }
 import ./run { Run }
 
@@ -91,4 +91,29 @@ pub spec fn is_worst_error(error: Distance, run: Run, reference: Run, count: Int
 spec fn worst_gap_of(run: Run, reference: Run, count: Int) -> Int {
   extra_bits = reference.word().fraction_bits - run.word().fraction_bits
   worst_gap(run.history[..count], reference.history[..count], extra_bits)
+}
+
+// A precision is never credited with a digit that it lost, nor denied one that it kept. A decimal
+// place counts just when no star, at any step so far, was off by more than half a unit in it.
+pub proof fn credits_only_surviving_digits(
+  error: Distance,
+  run: Run,
+  reference: Run,
+  count: Int,
+  place: Int,
+) {
+  require is_worst_error(error, run, reference, count), place > 0
+
+  spec coarse_bits = run.word().fraction_bits
+  spec fine_bits = reference.word().fraction_bits
+  claim if error.correct_places() returns places {
+    is_credited = if places is some(last) { place <= last } else { true }
+    is_credited == every step in 0..count {
+      share_place(run.history[step], coarse_bits, reference.history[step], fine_bits, place)
+    }
+  }
+
+  (coarse, fine) = (run.history[..count], reference.history[..count])
+  distance.worst_gap_decides_place(error, coarse, coarse_bits, fine, fine_bits, place)
+  distance.correct_places_are_spared(error, place)
 }

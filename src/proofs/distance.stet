@@ -1,0 +1,64 @@
+// Lemmas that carry facts about whole-number gaps over to distances and their digits.
+part of distance
+
+pub proof fn gaps_keep_order(
+  one: Distance,
+  one_gap: Int,
+  other: Distance,
+  other_gap: Int,
+  bits: Int,
+) {
+  require one.is_gap(one_gap, bits), other.is_gap(other_gap, bits)
+  claim one.squared.is_above(other.squared) == (one_gap > other_gap)
+}
+
+// The worst error spares a decimal place just when every pair of states shares it.
+pub proof fn worst_gap_decides_place(
+  error: Distance,
+  coarse: [State],
+  coarse_bits: Int,
+  fine: [State],
+  fine_bits: Int,
+  place: Int,
+) {
+  require error.is_gap(worst_gap(coarse, fine, fine_bits - coarse_bits), fine_bits)
+  require coarse.size == fine.size
+  claim error.spares(place) == every step in 0..coarse.size {
+    share_place(coarse[step], coarse_bits, fine[step], fine_bits, place)
+  }
+
+  extra_bits = fine_bits - coarse_bits
+  gap_spares_place(error, worst_gap(coarse, fine, extra_bits), fine_bits, place)
+  prove every step in 0..coarse.size {
+    gap = largest_gap(coarse[step].positions, fine[step].positions, extra_bits)
+    share_place(coarse[step], coarse_bits, fine[step], fine_bits, place)
+      == spares_place(gap, fine_bits, place)
+  }
+}
+
+proof fn gap_spares_place(error: Distance, gap: Int, bits: Int, place: Int) {
+  require error.is_gap(gap, bits)
+  claim error.spares(place) == spares_place(gap, bits, place)
+}
+
+pub proof fn correct_places_are_spared(error: Distance, place: Int) {
+  require place > 0
+  claim if error.correct_places() returns places {
+    (place <= (places else place)) == error.spares(place)
+  }
+
+  if error.correct_places() is some(places) {
+    if place <= places {
+      spares_earlier_places(error, place, places)
+    } else {
+      spares_earlier_places(error, places + 1, place)
+    }
+  }
+}
+
+proof fn spares_earlier_places(error: Distance, earlier: Int, later: Int) {
+  require 0 <= earlier <= later
+  claim if error.spares(later) { error.spares(earlier) }
+
+  big.exponents_add(100, earlier, later - earlier)
+}
