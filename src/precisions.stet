@@ -16,13 +16,30 @@ pub Precisions is Shown, FromText {
   fn text(self) -> Text { @bits.map(count => "{count}").join(",") }
 
   fn read(text: Str) -> Precisions? {
+    // No precision is dropped, since it might be the cheapest, and none is made up.
+    claim if result is some(precisions) {
+      every count: Bits { precisions.bits.has(count) == lists(text.parts(','), count) }
+    }
+
     var bits = List<Bits>()
-    for item in text.split(',') { bits.push(try Bits.of(try item.trim().to_int())) }
+    for item in text.split(',') {
+      invariant bits.size <= text.parts(',').size
+        and _rest.remaining() == text.parts(',')[bits.size..]
+      invariant every at, count in bits { parsed_int(text.parts(',')[at].trim()) == count }
+
+      bits.push(try Bits.of(try item.trim().to_int()))
+    }
+
+    prove every count: Bits { bits.has(count) == lists(text.parts(','), count) }
     bits.sort()
     bits.dedup()
     if bits.size < 2 { return none }
     Precisions { bits }
   }
+}
+
+spec fn lists(items: [List<u8>], count: Int) -> Bool {
+  any item in items { parsed_int(item.trim()) == count }
 }
 
 expect Precisions.read("64, 0,16,64") == Precisions { bits: [0, 16, 64] }

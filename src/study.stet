@@ -129,6 +129,11 @@ pub fn Study.recommended(self) -> read Run? {
     run.steps == @plan.steps and (identical(run, @reference) or @stayed_close(run))
   }
 
+  // It solved the problem that was asked, at one of the precisions that were given.
+  claim if result is some(run) {
+    any index in 0..@plan.precisions.bits.size { @plan.is_run_by(run, index) }
+  }
+
   // No shorter word would have done.
   claim if result is some(run) {
     run.word().length() <= @reference.word().length() and every trial in @trials {
