@@ -49,3 +49,12 @@ test "a checkpoint keeps the worst error so far, though the runs have come back 
   errors = study.checkpoints.filter_map(checkpoint => checkpoint.worst_errors[0])
   expect "{errors}" == "[1.2e-1, 1.2e-1, 1.2e-1, 2.5e-1, 3.8e-1]"
 }
+
+test "the reference is too coarse only if its rounding could pass the tolerance" {
+  // Half a bit, lost four times, is 1/8. From a momentum, it adds up for 6 units of time.
+  (lightest, limit, below) = each(("100", "0.125", "0.1249"), ("0.5", "1.5", "1.4999"))
+  stars = cluster(["200, 0,0,0, 0,0,0", "{lightest}, 1,0,0, 0,0,0"])
+  plan = Plan { ..lone_star("0", "2,4", steps: 3, tolerance: limit).plan, stars }
+  expect not plan.has_coarse_reference()
+  expect Plan { ..plan, tolerance: number(below) }.has_coarse_reference()
+}
