@@ -46,8 +46,6 @@ pub proof fn checkpoints_stay_true(
   claim every row in checkpoints { row.is_true_of(trials, reference) }
 
   prove every row in checkpoints { row.is_true_of(trials, reference) } by {
-    prove row.is_true_of(earlier_trials, earlier_reference)
-    prove row.worst_errors.size == trials.size
     prove every index in 0..trials.size {
       is_entry(row.worst_errors[index], row.step, trials[index].run, reference)
     } by {
@@ -57,27 +55,6 @@ pub proof fn checkpoints_stay_true(
         earlier_trials[index].run,
         earlier_reference,
       )
-      entry_stays_true(
-        row.worst_errors[index],
-        row.step,
-        earlier_trials[index].run,
-        earlier_reference,
-        trials[index].run,
-        reference,
-      )
     }
   }
-}
-
-proof fn entry_stays_true(
-  worst: Distance?,
-  step: Int,
-  earlier_run: Run,
-  earlier_reference: Run,
-  run: Run,
-  reference: Run,
-) {
-  require run.continues(earlier_run), reference.continues(earlier_reference)
-  require is_entry(worst, step, earlier_run, earlier_reference)
-  claim is_entry(worst, step, run, reference)
 }

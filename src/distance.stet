@@ -33,6 +33,7 @@ pub fn Distance.between(
       gap_squared(coarse.positions[done], fine.positions[done], extra_bits) <= largest.value()
     }
 
+    // It's also no larger than it has to be.
     invariant largest.value() == 0 or any done in 0..star {
       gap_squared(coarse.positions[done], fine.positions[done], extra_bits) == largest.value()
     }

@@ -18,15 +18,9 @@ pub fn Gravity.new(constant: Fraction, softening: Fraction, dt: Fraction, bits: 
   exact = softening.times(softening).shifted(2 * bits)
   softening_squared = exact.rounded(:ceiling)
 
-  // Stated here, these keep the proof short.
+  // Stated here, this keeps the proof short.
   prove exact.top() >= 0 and (exact.top() == 0) == (softening.top() == 0)
-  proof ceiling_keeps_sign(softening_squared.value(), exact.top(), exact.bottom())
   Gravity { strength: constant.times(dt).shifted(3 * bits), softening_squared }
-}
-
-proof fn ceiling_keeps_sign(quotient: Int, dividend: Int, divisor: Int) {
-  require dividend >= 0, big.is_rounded_quotient(quotient, dividend, divisor, :ceiling)
-  claim quotient >= 0 and (quotient == 0) == (dividend == 0)
 }
 
 pub spec fn Gravity.is_for(

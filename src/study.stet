@@ -75,9 +75,11 @@ pub fn Study.conduct(plan: Plan) -> Study {
     plan.precisions.coarser().map(bits => Trial(plan.start(bits), reference, plan.tolerance))
   var checkpoints: List<Checkpoint> = [Checkpoint(trials, reference)]
   while reference.overflow is none and reference.steps < plan.steps {
-    invariant reference.last_step() <= plan.steps and plan.is_tried_by(trials, reference)
-    invariant plan.is_run_by(reference, plan.precisions.bits.size - 1)
-    invariant every checkpoint in checkpoints { checkpoint.is_true_of(trials, reference) }
+    // Study's claims hold after every step.
+    invariant reference.last_step() <= plan.steps
+      and plan.is_tried_by(trials, reference)
+      and plan.is_run_by(reference, plan.precisions.bits.size - 1)
+      and every checkpoint in checkpoints { checkpoint.is_true_of(trials, reference) }
 
     spec earlier_reference = reference
     spec earlier_trials = trials

@@ -43,9 +43,12 @@ fn Trial.compare(edit self, reference: Run, tolerance: Fraction) {
     reference.word().fraction_bits,
   )
   if @departure is none and error.exceeds(tolerance) { @departure = @run.steps }
+
   spec extra_bits = reference.word().fraction_bits - @run.word().fraction_bits
   spec gap = largest_gap(@run.state.positions, reference.state.positions, extra_bits)
   spec earlier = worst_gap_of(@run, reference, @run.steps)
+
+  // The worst gap is now this step's, or the worst of the earlier ones.
   prove worst_gap_of(@run, reference, @run.steps + 1) == max(earlier, gap)
   proof gaps_keep_order(error, gap, @worst_error, earlier, reference.word().fraction_bits)
   if error.squared.exceeds(@worst_error.squared) { @worst_error = error }

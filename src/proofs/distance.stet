@@ -29,11 +29,6 @@ pub proof fn worst_gap_decides_place(
 
   extra_bits = fine_bits - coarse_bits
   gap_spares_place(error, worst_gap(coarse, fine, extra_bits), fine_bits, place)
-  prove every step in 0..coarse.size {
-    gap = largest_gap(coarse[step].positions, fine[step].positions, extra_bits)
-    share_place(coarse[step], coarse_bits, fine[step], fine_bits, place)
-      == spares_place(gap, fine_bits, place)
-  }
 }
 
 proof fn gap_spares_place(error: Distance, gap: Int, bits: Int, place: Int) {
@@ -47,18 +42,12 @@ pub proof fn correct_places_are_spared(error: Distance, place: Int) {
     (place <= (places else place)) == error.spares(place)
   }
 
-  if error.correct_places() is some(places) {
-    if place <= places {
-      spares_earlier_places(error, place, places)
-    } else {
-      spares_earlier_places(error, places + 1, place)
-    }
+  if error.correct_places() is some(places) and place <= places {
+    spares_earlier_places(error, place, places)
   }
 }
 
 proof fn spares_earlier_places(error: Distance, earlier: Int, later: Int) {
   require 0 <= earlier <= later
   claim if error.spares(later) { error.spares(earlier) }
-
-  big.exponents_add(100, earlier, later - earlier)
 }
