@@ -83,20 +83,40 @@ every precision solves the same problem, and ε² is rounded up to twice the fra
 backward subtracts the same amounts.
 
 ## What's proved, and what's tested
-Proved, for every run that ends without a panic and has enough memory:
-- Running forward and then backward restores every starting bit, and can't overflow on the way
-  back. The program also does this for each run before it reports.
-- One star gains exactly the impulse that the other loses, and total momentum stays what it was
-  once the start had been rounded.
+The proofs start from the stars and options once they've been read, and stop at the numbers that the
+report is written from. They cover every run that ends without a panic and has enough memory, and
+rely on the claims of Stet's big-integer library.
+
+Proved:
+- Running forward and then backward restores every starting bit, and can't overflow on the way back.
+- Every run solves the same problem. It has your masses, G, ε and dt, and starts from your positions
+  and momenta, rounded to the nearest. Each precision that you list gets a run, and no other does.
+- A step makes the three updates above, rounded as they say, given the library's square root.
+- Each pair of stars exchanges exactly one impulse in a step. One star gains exactly what the other
+  loses, and total momentum stays what it was once the start had been rounded.
+- A run is only marked as overflowed if, at the step that's recorded, the position or momentum
+  that's named really doesn't fit, or the two stars really collide. That step is one you asked for.
 - The recommended run took every step, and its positions and momenta always fitted its word.
 - The step that's recorded as a departure is the first at which a star was beyond the tolerance. The
   recommended run has no such step, or is the reference.
-- No run with a shorter word both finished and stayed within the tolerance. Something is recommended
-  unless the reference overflows.
-- The number of digits is exactly right for a given error.
+- Every run with a shorter word overflowed or departed. Something is recommended unless the
+  reference overflows.
+- A run's worst error is exactly the largest of any star at any step that it took. So is each entry
+  behind the table of digits over time, up to its own step, and an entry is left out just when the
+  run had overflowed by then.
+- A decimal place counts as surviving just when no star, at any step so far, was off by more than
+  half a unit in it.
+
+Checked each time the program runs:
+- It takes every run back to its start before it reports, and would panic if one didn't get there.
+  That it really makes this check isn't proved.
 
 Only tested:
-- That the updates are the ones above, and are gravity: against steps worked by hand, a Kepler orbit
-  and, bit for bit, a separate model in exact fractions (test/model.py).
-- That an overflow is only reported when there is one, and keeping track of the worst error.
-- Reading the stars and options, passing them to each run, and the report's text and warnings.
+- The library's integer square root, and that the updates amount to gravity: against steps worked by
+  hand and a Kepler orbit.
+- Reading the stars and the options other than `--bits`, and passing them all to the study.
+- Writing the report: which number goes in which cell, which steps get a row, which cause is named
+  when there are several, the warnings, the final stars and the exit code.
+
+test/model.py works out 600 random cases in exact fractions, and writes its own report for each. The
+built program's has to match it word for word, and its final positions bit for bit.
