@@ -64,6 +64,23 @@ test "runs that agree only because nothing moves come with a warning" with scena
   })
 }
 
+test "a star that no run moves comes with a warning, if it should pass the tolerance"
+    with scenarios {
+  // Each half step, and each pull, is just under half of the reference's last bit. The lone star
+  // should go 0.64, and the one that 20 others pull should go 1.8.
+  (rows, options) = each(
+    ("1000,0,0,0,0.0037,0.0037,0.0037\n", "--steps 100 --tolerance 0.2"),
+    (
+      "1,0,0,0,0,0,0\n" + "1,100,0,0,0,0,0\n".repeat(20),
+      "--steps 10 --tolerance 0.5 --gravity 18 --softening 1",
+    ),
+  )
+  with_tool(() => {
+    ran = run_command("- --bits 4,8 --dt 1 {options}", input: header + rows)
+    expect ran.stdout.contains("a word length of 20.\nThe reference's own rounding might exceed")
+  })
+}
+
 test "nothing is recommended when the reference overflows" with scenarios {
   with_tool(() => {
     ran = run_command("lone.csv --bits 1,8 --dt 2 --steps 30 --tolerance 99 --integer-bits 3")
