@@ -58,3 +58,39 @@ test "the reference is too coarse only if its rounding could pass the tolerance"
   expect not plan.has_coarse_reference()
   expect Plan { ..plan, tolerance: number(below) }.has_coarse_reference()
 }
+
+type UpTo20 = Int where 0 <= it <= 20
+
+test "a reference is called coarse whenever its rounding does pass the tolerance" (
+  others: UpTo20,
+  steps: UpTo20,
+  offset: i8,
+  speed: i8,
+  pull: u8,
+) {
+  // A star moves toward a crowd. Its offset, its speed and each pull are in hundredths of the last
+  // of 24 bits, so gravity is too weak to magnify an error, and 128 bits give the true motion.
+  mass = number(each("0.25", "1", "1000"))
+  unit = number("0.01").over(Fraction.whole(1).shifted(24))
+  (x, v) = (unit.times(Fraction.whole(offset)), unit.times(Fraction.whole(speed)))
+  (zero, one) = (Fraction.whole(0), Fraction.whole(1))
+  crowd = List.filled(others, Star { mass, x: one, y: one, z: one, vx: zero, vy: zero, vz: zero })
+  plan = Plan {
+    stars: [Star { mass, x, y: x, z: x, vx: v, vy: v, vz: v }] + crowd,
+    physics: Physics {
+      gravity: unit.times(Fraction.whole(8 * Int(pull))).over(mass.times(mass)),
+      softening: one,
+      dt: one,
+    },
+    steps,
+    tolerance: zero,
+    integer_bits: 15,
+    precisions: Precisions { bits: [24, 128] },
+  }
+
+  error = Study.conduct(plan).trials[0].worst_error.squared
+  root = error.numerator.mul(error.denominator).magnitude.sqrt().to_integer()
+  just_below = Fraction { numerator: root, denominator: error.denominator }.times(number("0.999"))
+  coarse = Plan { ..plan, tolerance: just_below, precisions: Precisions { bits: [0, 24] } }
+  expect coarse.has_coarse_reference()
+}
