@@ -36,8 +36,9 @@
 - An error that equals the tolerance is within it. A run that departs and comes back has departed.
 - A cheap precision that qualifies is recommended even if a finer one, other than the reference,
   doesn't.
-- The report warns if half of the reference's last bit, lost at every step from a position or from
-  the lightest star's momentum, could add up to more than the tolerance.
+- The report warns if the reference's roundings could add up to more than the tolerance. It counts
+  half of the last bit, along each axis, for every rounding of a star's position or momentum, and
+  supposes that what a momentum loses moves the star for the whole run.
 - Precisions may come in any order, and a repeated one counts once. Stars are numbered from 1.
 - There has to be a star. Masses and dt are positive, and the tolerance, ε and G aren't negative.
   Other CSV columns are ignored.

@@ -29,6 +29,13 @@ pub spec fn Fraction.is_above(self, other: Fraction) -> Bool {
   @top() * other.bottom() > other.top() * @bottom()
 }
 
+pub fn Fraction.plus(self, other: Fraction) -> Fraction {
+  Fraction {
+    numerator: @numerator.mul(other.denominator).add(other.numerator.mul(@denominator)),
+    denominator: @denominator.mul(other.denominator),
+  }
+}
+
 pub fn Fraction.times(self, other: Fraction) -> Fraction {
   claim result.top() == @top() * other.top() and result.bottom() == @bottom() * other.bottom()
 

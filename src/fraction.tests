@@ -31,6 +31,7 @@ test "what's written reads back as the same value" (digits: Int, exponent: i8) {
 expect number("2").over(number("3")).to_decimal(4) == "0.6667"
 expect number("-0.004").to_decimal(2) == "0"
 expect number("19.5").to_decimal(0) == "20"
+expect number("0.25").plus(number("-1.5")).to_decimal(3) == "-1.25"
 expect number("0.3").times(number("-0.5")).shifted(4).to_decimal(3) == "-2.4"
 
 expect number("1").to_scientific() == "1.0e0"

@@ -1,6 +1,7 @@
 // Runs all the precisions side by side, and recommends one.
 import parallel
 import ./checkpoint { Checkpoint, checkpoints_stay_true }
+import ./distance { Distance }
 import ./fraction { Fraction }
 import ./leapfrog { Physics }
 import ./precisions { Precisions }
@@ -26,12 +27,19 @@ fn Plan.start(self, bits: Bits) -> Run { Run(@stars, @physics, @word(bits)) }
 
 pub fn Plan.time_at(self, step: Size) -> Fraction { @physics.dt.times(Fraction.whole(step)) }
 
-// Runs can agree just because they all round a star's motion away. This estimates whether half of
-// the reference's last bit, lost from a position or a momentum at every step, could matter.
+// Runs can agree just because they all round a star's motion away. This says whether the
+// reference's roundings could add up to more than the tolerance, if each lost half of its last bit
+// along all three axes. It can't tell how much an unstable cluster would magnify them.
 pub fn Plan.has_coarse_reference(self) -> Bool {
-  lost = Fraction.whole(@steps + 1).over(Fraction.whole(2).shifted(@precisions.finest()))
-  lost.exceeds(@tolerance)
-    or @stars.any(star => lost.over(star.mass).times(@time_at(@steps)).exceeds(@tolerance))
+  // After the start, a position is rounded in each half step, and a momentum for each other star.
+  position_roundings = Fraction.whole(1 + 2 * @steps)
+  momentum_roundings =
+    Fraction.whole(@steps).times(Fraction.whole(@stars.size - 1)).plus(Fraction.whole(1))
+  @stars.any(star => {
+    drift = momentum_roundings.over(star.mass).times(@time_at(@steps))
+    lost = position_roundings.plus(drift).over(Fraction.whole(2).shifted(@precisions.finest()))
+    Distance { squared: lost.times(lost).times(Fraction.whole(3)) }.exceeds(@tolerance)
+  })
 }
 
 const checkpoint_intervals = 10

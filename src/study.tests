@@ -51,8 +51,9 @@ test "a checkpoint keeps the worst error so far, though the runs have come back 
 }
 
 test "the reference is too coarse only if its rounding could pass the tolerance" {
-  // Half a bit, lost four times, is 1/8. From a momentum, it adds up for 6 units of time.
-  (lightest, limit, below) = each(("100", "0.125", "0.1249"), ("0.5", "1.5", "1.4999"))
+  // Half a bit is 1/32. A position loses it 7 times, and a momentum 4 times, for 6 units of time.
+  // So each limit is just above (7 + 24 / mass) / 32 × √3.
+  (lightest, limit, below) = each(("100", "0.3919", "0.3918"), ("0.5", "2.977", "2.9769"))
   stars = cluster(["200, 0,0,0, 0,0,0", "{lightest}, 1,0,0, 0,0,0"])
   plan = Plan { ..lone_star("0", "2,4", steps: 3, tolerance: limit).plan, stars }
   expect not plan.has_coarse_reference()

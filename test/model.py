@@ -185,12 +185,13 @@ def recommendation(stars, trials, reference, options):
     bits = counted(best.bits, "fractional bit")
     yield f"Recommended: {bits}, with a word length of {word_length(best, options)}."
 
-    # Half a bit is lost at the start and at each step. From a momentum, it moves the star all run.
-    lost = Fraction(options["steps"] + 1, 2) / 2**reference.bits
-    drift = lost / min(star[0] for star in stars) * options["steps"] * Fraction(options["dt"])
+    # Each rounding loses half a bit along each axis. From a momentum, it moves the star all run.
+    steps, half_bit = options["steps"], Fraction(1, 2 * 2**reference.bits)
+    lost_speed = half_bit * (1 + steps * (len(stars) - 1)) / min(star[0] for star in stars)
+    lost = half_bit * (1 + 2 * steps) + lost_speed * steps * Fraction(options["dt"])
     if best is reference:
         yield "That's the reference itself, which nothing has checked. Add a finer precision."
-    elif max(lost, drift) > Fraction(options["tolerance"]):
+    elif 3 * lost**2 > Fraction(options["tolerance"]) ** 2:
         yield "The reference's own rounding might exceed the tolerance. Add a finer precision."
 
 
