@@ -102,6 +102,15 @@ test "stars in one place need softening" with scenarios {
   })
 }
 
+test "with no gravity, stars may share a place" with scenarios {
+  // Four bits put both stars at 0, which is well within the tolerance.
+  neighbors = "{header}1,0,0,0,0,0,0\n1,0.01,0,0,0,0,0\n"
+  with_tool(() => {
+    command = "- --bits 4,8,32 --dt 1 --steps 2 --tolerance 0.1 --gravity 0"
+    expect run_command(command, input: neighbors).stdout.contains("Recommended: 4 fractional bits")
+  })
+}
+
 test "the final stars have velocities, and not momenta" with scenarios {
   expected = """
     The reference's stars at step 3 (t = 1.5):
