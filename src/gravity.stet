@@ -12,7 +12,7 @@ pub type Gravity {
 
 pub fn Gravity.new(constant: Fraction, softening: Fraction, dt: Fraction, bits: Bits) -> Gravity {
   claim result.is_for(constant, softening, dt, bits)
-  claim result.is_softened() == (softening.top() != 0)
+  claim result.is_singular() == (constant.top() != 0 and dt.top() != 0 and softening.top() == 0)
 
   // This rounds up, so that a coarse precision doesn't lose the softening altogether.
   exact = softening.times(softening).shifted(2 * bits)
@@ -41,14 +41,21 @@ pub spec fn Gravity.is_for(
     )
 }
 
-pub spec fn Gravity.is_softened(self) -> Bool { @softening_squared.value() > 0 }
+// Whether two stars in one place would pull on each other infinitely hard.
+pub spec fn Gravity.is_singular(self) -> Bool {
+  @strength.top() != 0 and @softening_squared.value() == 0
+}
 
 // Returns G m1 m2 dt d / (d² + softening²)^(3/2), rounded, which is the impulse on a star from
 // another at the offset d. It's none if the pull is infinite.
 fn Gravity.impulse(self, mass_product: Fraction, offset: Vector) -> Vector? {
-  claim (result is none) == (offset.is_zero() and not @is_softened())
+  claim (result is none) == (offset.is_zero() and @is_singular())
   claim if result is some(impulse) {
-    any squared: Nat { @is_impulse(impulse, mass_product, offset, squared) }
+    if @strength.top() == 0 {
+      impulse.is_zero()
+    } else {
+      any squared: Nat { @is_impulse(impulse, mass_product, offset, squared) }
+    }
   }
 
   proof offset.has_length_unless_zero()
@@ -156,7 +163,7 @@ pub fn Gravity.impulses(self, masses: [Fraction], positions: [Vector]) -> List<V
 
 pub spec fn Gravity.collide(self, positions: [Vector], star: Int, other: Int) -> Bool {
   0 <= star < other < positions.size
-    and not @is_softened()
+    and @is_singular()
     and every axis: Axis { positions[star].along(axis) == positions[other].along(axis) }
 }
 

@@ -44,7 +44,8 @@ pub spec fn Leapfrog.obeys(self, physics: Physics) -> Bool {
   @half_dt.top() == physics.dt.top()
     and @half_dt.bottom() == 2 * physics.dt.bottom()
     and @gravity.is_for(physics.gravity, physics.softening, physics.dt, @word.fraction_bits)
-    and @gravity.is_softened() == (physics.softening.top() != 0)
+    and @gravity.is_singular()
+      == (physics.gravity.top() != 0 and physics.dt.top() != 0 and physics.softening.top() == 0)
 }
 
 pub spec fn State.is_in_range(self, word: Word) -> Bool {

@@ -62,7 +62,7 @@ def simulate(stars, options, bits, steps):
 
     def kicked(star, positions, momentum):
         for other in range(len(stars)):
-            if other == star:
+            if other == star or gravity == 0:
                 continue
             offset = [there - here for here, there in zip(positions[star], positions[other])]
             squared = sum(part**2 for part in offset) + softening_squared
