@@ -28,7 +28,7 @@
 - Only stored values can overflow, which includes a position halfway through a step. The products
   and sums that lead to them are exact.
 - Two stars in the same place when the impulses are worked out, with no softening, count as an
-  overflow, since their pull is infinite.
+  overflow, since their pull is infinite. If G is 0, there's no pull, and they carry on.
 - The cause that's given for an overflow is the first that the step meets, with the lowest-numbered
   stars. At the start a position comes before a momentum, and in a step a collision does.
 - The table of digits over time has the start, the last step, and every nth step, where n is a tenth

@@ -58,6 +58,8 @@ fn Gravity.impulse(self, mass_product: Fraction, offset: Vector) -> Vector? {
     }
   }
 
+  if @strength.sign() == 0 { return Vector.of(0, 0, 0) }
+
   proof offset.has_length_unless_zero()
   distance_squared = offset.length_squared().add(@softening_squared)
   if distance_squared.is_zero() { return none }
