@@ -24,3 +24,8 @@ expect problem("{header}\n1,0,,0,0,0,0") == "y: must be a number, such as 0.25 o
 
 expect problem("{header}\n1,0")
   == "a row has a different number of cells than the header, on line 2"
+
+test "columns that are ignored may share a name" {
+  stars = parse("mass,x,err,y,err,z,err,vx,vy,vz\n1,2,0.1,3,0.1,4,0.1,5,6,7")
+  expect "{stars}" == "[Star \{ mass: 1, x: 2, y: 3, z: 4, vx: 5, vy: 6, vz: 7 }]"
+}
