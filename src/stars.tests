@@ -29,3 +29,22 @@ test "columns that are ignored may share a name" {
   stars = parse("mass,x,err,y,err,z,err,vx,vy,vz\n1,2,0.1,3,0.1,4,0.1,5,6,7")
   expect "{stars}" == "[Star \{ mass: 1, x: 2, y: 3, z: 4, vx: 5, vy: 6, vz: 7 }]"
 }
+
+type Heading = err | padded_err | blank | x | padded_x | mass
+
+test "extra columns change nothing, unless one repeats a star's" (extras: List<(Heading, u8)>) {
+  var names: List<Text> = ["mass", "x", "y", "z", "vx", "vy", "vz"]
+  var cells: List<Text> = ["1", "2", "3", "4", "5", "6", "7"]
+  for (heading, place) in extras {
+    at = Int(place) % (names.size + 1)
+    names.insert(at, ["err", " err", "", "x", "x\t", "mass"][Int(heading)])
+    cells.insert(at, "9")
+  }
+
+  text = "{names.join(",")}\n{cells.join(",")}"
+  if extras.any(((heading, _)) => heading is :x | :padded_x | :mass) {
+    expect problem(text) is not none
+  } else {
+    expect parse(text) == parse("{header}\n1,2,3,4,5,6,7")
+  }
+}
