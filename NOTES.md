@@ -41,6 +41,6 @@
   supposes that what a momentum loses moves the star for the whole run.
 - Precisions may come in any order, and a repeated one counts once. Stars are numbered from 1.
 - There has to be a star. Masses and dt are positive, and the tolerance, ε and G aren't negative.
-  Other CSV columns are ignored.
+  Other CSV columns are ignored, and only they may share a name.
 - A number has at most 5,000 digits and an exponent within ±5,000, and a count of bits is below
   2^32. Time and memory run out long before that many bits.

@@ -16,5 +16,22 @@ pub data Star {
 Star is csv.Csv
 
 pub fn parse(text: Str) -> List<Star> {
-  csv.decode<Star>(text, ',', csv.RecordOptions { trim_cells: true })
+  refuse_repeated_columns(text)
+  options = csv.Options {
+    header_rules: csv.HeaderRules { duplicate_names: :first },
+    max_row_bytes: text.size,  // It's all in memory already, so no row is too long.
+  }
+
+  csv.decode_with<Star>(text, options, records: csv.RecordOptions { trim_cells: true })
+}
+
+// Only columns that are ignored may share a name.
+fn refuse_repeated_columns(text: Str) {
+  var header = csv.reader(text, ',')
+  if not header.next() { return }
+  for name in csv.column_names<Star>() {
+    if header.row.count(cell => cell.trim() == name) > 1 {
+      fail csv.ParseError { line: header.line, kind: :duplicate_column }
+    }
+  }
 }

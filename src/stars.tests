@@ -48,3 +48,5 @@ test "extra columns change nothing, unless one repeats a star's" (extras: List<(
     expect parse(text) == parse("{header}\n1,2,3,4,5,6,7")
   }
 }
+
+expect problem("{header},spectrum\n1,0,0,0,0,0,0,{"9".repeat(1_100_000)}") is none
