@@ -109,7 +109,9 @@ Proved:
 
 Checked each time the program runs:
 - It takes every run back to its start before it reports, and would panic if one didn't get there.
-  That it really makes this check isn't proved.
+  It's proved that the report asks for this, and that rewinding a run takes as many steps backward
+  as it took forward. The parallel loop between the two, which rewinds each run, is neither proved
+  nor tested.
 
 Only tested:
 - The library's integer square root, and that the updates amount to gravity: against steps worked by

@@ -6,6 +6,9 @@ import ./study { Plan, Study }
 import ./trial { Trial }
 
 pub fn render(study: Study) -> Text {
+  // The report says that the runs were taken backward, so they have to be.
+  claim Study.rewinds_exactly(study) returned true
+
   [
     heading(study.plan),
     precision_table(study),

@@ -173,6 +173,7 @@ pub fn Run.advance(edit self) {
 
 pub fn Run.rewinds_exactly(self) -> Bool {
   claim result
+  claim Run.rewound(self) returned _
 
   (@rewound() catch _ { return false }) == @start
 }
@@ -181,10 +182,12 @@ pub fn Run.rewinds_exactly(self) -> Bool {
 fn Run.rewound(self) -> State {
   // Running forward and then backward restores every starting bit.
   claim succeeds and result == @start
+  claim Leapfrog.step(direction: :backward).calls.size == @steps
 
   var state = @state
   for step in reverse 0..@steps {
     invariant state == @history[step]
+    invariant Leapfrog.step(direction: :backward).calls.size == @steps - step
 
     state = @leapfrog.step(state, :backward)
   }
