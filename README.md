@@ -91,7 +91,7 @@ Proved:
 - Running forward and then backward restores every starting bit, and can't overflow on the way back.
 - Every run solves the same problem. It has your masses, G, ε and dt, and starts from your positions
   and momenta, rounded to the nearest. Each precision that you list gets a run, and no other does.
-- A step makes the three updates above, rounded as they say, given the library's square root.
+- A step makes the three updates above, rounded as they say.
 - Each pair of stars exchanges exactly one impulse in a step. One star gains exactly what the other
   loses, and total momentum stays what it was once the start had been rounded.
 - A run is only marked as overflowed if, at the step that's recorded, the position or momentum
@@ -108,14 +108,15 @@ Proved:
   half a unit in it.
 
 Checked each time the program runs:
+- The library's integer square root isn't proved, so each one in a step is checked, and a wrong one
+  would panic.
 - It takes every run back to its start before it reports, and would panic if one didn't get there.
   It's proved that the report asks for this, and that rewinding a run takes as many steps backward
   as it took forward. The parallel loop between the two, which rewinds each run, is neither proved
   nor tested.
 
 Only tested:
-- The library's integer square root, and that the updates amount to gravity: against steps worked by
-  hand and a Kepler orbit.
+- That the updates amount to gravity: against steps worked by hand and a Kepler orbit.
 - Reading the stars and the options other than `--bits`, and passing them all to the study.
 - Writing the report: which number goes in which cell, which steps get a row, which cause is named
   when there are several, the warnings, the final stars and the exit code.

@@ -1,5 +1,5 @@
 // The impulses that stars give each other in one step, in fixed point.
-import big { Integer, Nat, power }
+import big { Integer, power }
 import ./fraction { Fraction }
 import ./vector { Axis, Vector, scaling_keeps_opposites, total_along }
 import ./word { Bits, Overflow }
@@ -54,7 +54,7 @@ fn Gravity.impulse(self, mass_product: Fraction, offset: Vector) -> Vector? {
     if @strength.top() == 0 {
       impulse.is_zero()
     } else {
-      any squared: Nat { @is_impulse(impulse, mass_product, offset, squared) }
+      any root: Integer { @is_impulse(impulse, mass_product, offset, root) }
     }
   }
 
@@ -63,28 +63,42 @@ fn Gravity.impulse(self, mass_product: Fraction, offset: Vector) -> Vector? {
   proof offset.has_length_unless_zero()
   distance_squared = offset.length_squared().add(@softening_squared)
   if distance_squared.is_zero() { return none }
-  distance = distance_squared.magnitude.sqrt().to_integer()
+  distance = square_root(distance_squared)
   pull = @strength.times(mass_product)
   denominator = pull.denominator.mul(distance_squared).mul(distance)
   offset.scaled(Fraction { numerator: pull.numerator, denominator })
 }
 
-// The law of gravity, where `squared` is d² + softening². Its root is the library's, which isn't
-// proved.
+// The law of gravity, where `root` is the integer square root of d² + softening².
 spec fn Gravity.is_impulse(
   self,
   impulse: Vector,
   mass_product: Fraction,
   offset: Vector,
-  squared: Nat,
+  root: Integer,
 ) -> Bool {
-  squared.value() == offset.dot(offset) + @softening_squared.value()
-    and squared.sqrt() returns _
+  squared = offset.dot(offset) + @softening_squared.value()
+  is_root(root.value(), squared)
     and impulse.is_scaled(
       offset,
       @strength.top() * mass_product.top(),
-      @strength.bottom() * mass_product.bottom() * squared.value() * squared.sqrt().value(),
+      @strength.bottom() * mass_product.bottom() * squared * root.value(),
     )
+}
+
+// The library's root isn't proved, so it's checked here.
+fn square_root(n: Integer) -> Integer {
+  claim is_root(result.value(), n.value())
+
+  root = n.magnitude.sqrt().to_integer()
+  rest = n.sub(root.mul(root))
+  if rest.sign() < 0 or rest.compare(root.add(root)) > 0 { panic("a square root is wrong") }
+  root
+}
+
+// Whether `root` is the square root of `n`, rounded down.
+spec fn is_root(root: Int, n: Int) -> Bool {
+  root >= 0 and root * root <= n < (root + 1) * (root + 1)
 }
 
 // A pair's impulse is worked out for just one of its stars. From the other's side, the same law
@@ -97,20 +111,21 @@ pub proof fn Gravity.is_mutual(self, mass_product: Fraction, offset: Vector, opp
   }
 
   prove opposite.dot(opposite) == offset.dot(offset)
-  prove every pull: Vector, reaction: Vector, one: Nat, other: Nat {
+  prove every pull: Vector, reaction: Vector, one: Integer, other: Integer {
     if @is_impulse(pull, mass_product, offset, one)
         and @is_impulse(reaction, mass_product, opposite, other) {
       reaction.is_opposite(pull)
     }
   } by {
-    one.equals_by_value(other)
+    prove one.value() == other.value()
     scaling_keeps_opposites(
       pull,
       reaction,
       offset,
       opposite,
       @strength.top() * mass_product.top(),
-      @strength.bottom() * mass_product.bottom() * one.value() * one.sqrt().value(),
+      @strength.bottom() * mass_product.bottom() * (offset.dot(offset) + @softening_squared.value())
+        * one.value(),
     )
   }
 }

@@ -45,3 +45,11 @@ test "in a crowd, a star gets what each of the others would give it alone" (plac
     expect total == expected
   }
 }
+
+test "a root is exact at a square and on both sides of it" (high: u32, shift: u8, low: i8) {
+  (one, limbs) = (Integer.from_int(1), each(0, 1, 40))
+  root = Integer.from_int(Int(high) + 129).shl(64 * limbs + Int(shift)).add(Integer.from_int(low))
+  square = root.mul(root)
+  expect square_root(square) == root and square_root(square.add(one)) == root
+  expect square_root(square.sub(one)) == root.sub(one)
+}
