@@ -146,9 +146,9 @@ pub fn Study.recommended(self) -> read Run? {
 
   // No shorter word would have done.
   claim if result is some(run) {
-    run.word().length() <= @reference.word().length() and every trial in @trials {
+    run.word().fraction_bits <= @reference.word().fraction_bits and every trial in @trials {
       if trial.run.overflow is none and @stayed_close(trial.run) {
-        run.word().length() <= trial.run.word().length()
+        run.word().fraction_bits <= trial.run.word().fraction_bits
       }
     }
   }
