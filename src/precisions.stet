@@ -21,6 +21,13 @@ pub Precisions is Shown, FromText {
       every count: Bits { precisions.bits.has(count) == lists(text.parts(','), count) }
     }
 
+    // A list is only refused if an item isn't a count of bits, or they're all the same.
+    claim if result is none {
+      (any item in text.parts(',') { not is_count(item) }) or every one: Bits, other: Bits {
+        if lists(text.parts(','), one) and lists(text.parts(','), other) { one == other }
+      }
+    }
+
     var bits = List<Bits>()
     for item in text.split(',') {
       invariant bits.size <= text.parts(',').size
@@ -40,6 +47,10 @@ pub Precisions is Shown, FromText {
 
 spec fn lists(items: [List<u8>], count: Int) -> Bool {
   any item in items { parsed_int(item.trim()) == count }
+}
+
+spec fn is_count(item: [u8]) -> Bool {
+  parsed_int(item.trim()) is some(count) and 0 <= count <= 0xffff_ffff
 }
 
 expect Precisions.read("64, 0,16,64") == Precisions { bits: [0, 16, 64] }
