@@ -143,6 +143,9 @@ test "bad options are refused" with scenarios {
     ("--bits 4,8 --dt 1 --steps -1 --tolerance 1", "--steps must be at least 0"),
     ("--bits 4,8 --dt 1 --steps 1 --tolerance -1", "--tolerance: can't be negative"),
     ("--bits 4,8 --dt 1 --steps 1", "--tolerance is needed"),
+    ("--bits 4,8 --dt 1 --steps 1 --tolerance 1 --gravity -1", "--gravity: can't be negative"),
+    ("--bits 4,8 --dt 1 --steps 1 --tolerance 1 --softening -1", "--softening: can't be negative"),
+    ("--bits 4,8 --dt 1 --steps 1 --tolerance 1 --bits 16,32", "--bits was given twice"),
   )
   with_tool(() => {
     ran = run_command("lone.csv {options}")
