@@ -1,6 +1,15 @@
 # Notes
 
 ## Open questions
+- **Should the finest run be checked against a finer one?** It's trusted, as the spec says. So if it
+  rounds away the small offset that sets off an instability, the runs agree and nothing warns. Put
+  two unit masses at x = ±1 with vy = ∓0.9, and a third at rest at x = 1e-12, with G = 0.65. Over
+  2,000 steps of 0.01 at a tolerance of 0.01, `--bits 24,32` recommends 24, but adding 128 shows
+  that both are off by 1.8. The alternative is an extra run at, say, twice the finest's bits, which
+  takes longer and still proves nothing.
+- **Are digits decimal places, or significant digits?** They're decimal places, so they depend on
+  the unit of length, and a cluster that's 1e-6 across gets five for nothing. Significant digits
+  would need a scale, such as the cluster's size.
 - **Can the finest precision be recommended?** It can't depart from itself, so yes, when nothing
   cheaper qualifies. The report then warns that nothing has confirmed it.
 - **What if the finest run overflows?** Nothing is recommended, even if a coarser run finished,
@@ -9,7 +18,7 @@
   run, in the input's unit of length, at the start and after every step. Velocities aren't compared.
 - **How long is a word?** The spec sets only the fractional bits. A word also has a sign, and a
   number of integer bits that all the precisions share, so the cheapest has the fewest fractional
-  bits.
+  bits. That's the length of a stored number. Products are exact, and far wider.
 
 ## Rules that must always hold
 1. Running forward and then backward restores every starting bit.
@@ -32,7 +41,10 @@
 - The cause that's given for an overflow is the first that the step meets, with the lowest-numbered
   stars. At the start a position comes before a momentum, and in a step a collision does.
 - The table of digits over time has the start, the last step, and every nth step, where n is a tenth
-  of the steps, rounded up. Each row goes by the worst error up to its step.
+  of the steps, rounded up. Each row goes by the worst error up to its step. If the reference
+  overflows, the table just stops, with no extra row for its last good step.
+- The final stars have a third as many decimal places as the reference has fractional bits, rounded
+  up. That tells any two positions apart, but not always two momenta of a heavy star.
 - An error that equals the tolerance is within it. A run that departs and comes back has departed.
 - A cheap precision that qualifies is recommended even if a finer one, other than the reference,
   doesn't.

@@ -53,8 +53,8 @@ Numbers such as `0.1` and `6.674e-11` are read exactly.
 | `--final-stars` | Also print the reference's last positions and velocities | |
 
 It exits with 0 if it recommends a precision, 1 if it can't because the reference overflowed, 2 for
-bad input, and 3 if the report couldn't be written. The example takes about 2 seconds, and 100 stars
-for 2,000 steps at six precisions about 45.
+bad input, and 3 if the report couldn't be written, though a closed pipe ends it quietly with 141.
+The example takes about 2 seconds, and 100 stars for 2,000 steps at six precisions about 45.
 
 ## Reading the report
 - **word** is the length of a stored number: a sign, the integer bits and the fractional bits.
@@ -63,8 +63,12 @@ for 2,000 steps at six precisions about 45.
   0.5 × 10^-n.
 
 If a cluster is really unstable, as above, every precision keeps losing digits at about the same
-rate, and more bits only put off the departure. If it's stable, the losses level off, and they're
+rate, and more bits only put off the departure. If it's stable, the losses slow down, and they're
 just rounding. Run the same command on examples/binary.csv to see that.
+
+Errors and digits are measured against the reference, and not the true motion. If it rounds away
+whatever sets off an instability, the runs can agree and all be wrong, with no warning. So make it
+much finer than any precision that you might use, and than the smallest detail in your stars.
 
 All the runs share one `--dt`, so the report says nothing of the error that the step's size causes.
 Fixed point works best in units that keep masses, lengths and speeds near 1.
@@ -89,13 +93,15 @@ rely on the claims of Stet's big-integer library.
 
 Proved:
 - Running forward and then backward restores every starting bit, and can't overflow on the way back.
-- Every run solves the same problem. It has your masses, G, ε and dt, and starts from your positions
-  and momenta, rounded to the nearest. Each precision that you list gets a run, and no other does.
+- Every run solves the same problem. It has your masses, G and dt exactly and your ε² rounded up,
+  and starts from your positions and momenta, rounded to the nearest.
+- A valid list of precisions is accepted. Each one in it gets a run, and no other does.
 - A step makes the three updates above, rounded as they say.
 - Each pair of stars exchanges exactly one impulse in a step. One star gains exactly what the other
   loses, and total momentum stays what it was once the start had been rounded.
 - A run is only marked as overflowed if, at the step that's recorded, the position or momentum
-  that's named really doesn't fit, or the two stars really collide. That step is one you asked for.
+  that's named really doesn't fit, or the two stars are in one place, with some gravity and no
+  softening. That step is one you asked for.
 - The recommended run took every step, and its positions and momenta always fitted its word.
 - The step that's recorded as a departure is the first at which a star was beyond the tolerance. The
   recommended run has no such step, or is the reference.
@@ -120,6 +126,8 @@ Only tested:
 - Reading the stars and the options other than `--bits`, and passing them all to the study.
 - Writing the report: which number goes in which cell, which steps get a row, which cause is named
   when there are several, the warnings, the final stars and the exit code.
+- That a reference is called coarse whenever its rounding does pass the tolerance: against a far
+  finer run, in clusters whose gravity is too weak to magnify an error.
 
 test/model.py works out 600 random cases in exact fractions, and writes its own report for each. The
 built program's has to match it word for word, and its final positions bit for bit.
