@@ -7,18 +7,6 @@
   2,000 steps of 0.01 at a tolerance of 0.01, `--bits 24,32` recommends 24, but adding 128 shows
   that both are off by 1.8. The alternative is an extra run at, say, twice the finest's bits, which
   takes longer and still proves nothing.
-- **Are digits decimal places, or significant digits?** They're decimal places, so they depend on
-  the unit of length, and a cluster that's 1e-6 across gets five for nothing. Significant digits
-  would need a scale, such as the cluster's size.
-- **Can the finest precision be recommended?** It can't depart from itself, so yes, when nothing
-  cheaper qualifies. The report then warns that nothing has confirmed it.
-- **What if the finest run overflows?** Nothing is recommended, even if a coarser run finished,
-  since there's nothing to compare its last steps with.
-- **What does the tolerance measure?** The distance between a star and the same star in the finest
-  run, in the input's unit of length, at the start and after every step. Velocities aren't compared.
-- **How long is a word?** The spec sets only the fractional bits. A word also has a sign, and a
-  number of integer bits that all the precisions share, so the cheapest has the fewest fractional
-  bits. That's the length of a stored number. Products are exact, and far wider.
 
 ## Rules that must always hold
 1. Running forward and then backward restores every starting bit.
@@ -30,6 +18,11 @@
 6. The report never credits a precision with a digit that it lost.
 
 ## Other rules
+- The tolerance is on positions alone, in the input's unit of length, at the start and after every
+  step. Digits are decimal places in that unit, and not significant digits.
+- The reference is recommended when nothing cheaper qualifies, with a warning that nothing has
+  checked it. If it overflows, nothing is recommended, even if a coarser run hadn't overflowed.
+- All the precisions share their integer bits, so the cheapest has the fewest fractional bits.
 - The rounded start is always compared, even if it doesn't fit its word, so a run can both depart
   and overflow at step 0. A later step that overflows isn't compared.
 - A run that overflows stays at its last good step, and is rewound from there. Its digits are shown
@@ -55,4 +48,5 @@
 - There has to be a star. Masses and dt are positive, and the tolerance, ε and G aren't negative.
   Other CSV columns are ignored, and only they may share a name.
 - A number has at most 5,000 digits and an exponent within ±5,000, and a count of bits is below
-  2^32. Time and memory run out long before that many bits.
+  2^32. Time and memory run out long before that many bits. Time grows about as the square of the
+  bits, and what hundreds of thousands of them take is acceptable.
