@@ -81,6 +81,114 @@ test "a star that no run moves comes with a warning, if it should pass the toler
   })
 }
 
+test "a check run finds an instability that the reference misses" with scenarios {
+  // Both precisions round the middle star's offset to 0, where the two pulls on it cancel.
+  input = "{header}1,1,0,0,0,-0.9,0\n1,-1,0,0,0,0.9,0\n1,1e-12,0,0,0,0,0\n"
+  command = "- --bits 24,32 --dt 0.01 --steps 2000 --tolerance 0.01 --gravity 0.65"
+  expected = """
+    3 stars, 2,000 steps of 0.01 to t = 20, tolerance 0.01
+
+    bits  word  worst error  digits  result
+      24    40       3.0e-5       4  stays within tolerance
+      32    48            -       -  reference
+
+    Decimal digits that survive over time:
+     step   t  24 bits
+        0   0      all
+      200   2        5
+      400   4        5
+      600   6        5
+      800   8        5
+    1,000  10        4
+    1,200  12        4
+    1,400  14        4
+    1,600  16        4
+    1,800  18        4
+    2,000  20        4
+
+    Each run was then taken backward, which restored every starting bit.
+
+    Recommended: 24 fractional bits, with a word length of 40.
+    A check run at 96 bits departs from it at step 1,502 (t = 15.02). Add a finer precision.
+
+    """
+  with_tool(() => {
+    expect run_command(command, input: input) == CommandResult { stdout: expected }
+  })
+}
+
+test "a check run is compared with the recommended precision" with scenarios {
+  // The cheapest precision departs at once, and the recommended one only from the check run.
+  input = "{header}1,0.25,0,0,0.001,0,0\n"
+  command = "- --bits 0,4,8 --dt 1 --steps 100 --tolerance 0.0505"
+  expected = """
+    1 star, 100 steps of 1 to t = 100, tolerance 0.0505
+
+    bits  word  worst error  digits  result
+       0    16       2.5e-1       0  departs at step 0 (t = 0)
+       4    20            0     all  stays within tolerance
+       8    24            -       -  reference
+
+    Decimal digits that survive over time:
+    step    t  0 bits  4 bits
+       0    0       0     all
+      10   10       0     all
+      20   20       0     all
+      30   30       0     all
+      40   40       0     all
+      50   50       0     all
+      60   60       0     all
+      70   70       0     all
+      80   80       0     all
+      90   90       0     all
+     100  100       0     all
+
+    Each run was then taken backward, which restored every starting bit.
+
+    Recommended: 4 fractional bits, with a word length of 20.
+    A check run at 72 bits departs from it at step 51 (t = 51). Add a finer precision.
+
+    """
+  with_tool(() => {
+    expect run_command(command, input: input) == CommandResult { stdout: expected }
+  })
+}
+
+test "a check run that overflows says where and why" with scenarios {
+  input = "{header}1,0.9375,0,0,0.001,0,0\n"
+  command = "- --bits 4,8 --dt 1 --steps 100 --tolerance 1 --integer-bits 0"
+  expected = """
+    1 star, 100 steps of 1 to t = 100, tolerance 1
+
+    bits  word  worst error  digits  result
+       4     5            0     all  stays within tolerance
+       8     9            -       -  reference
+
+    Decimal digits that survive over time:
+    step    t  4 bits
+       0    0     all
+      10   10     all
+      20   20     all
+      30   30     all
+      40   40     all
+      50   50     all
+      60   60     all
+      70   70     all
+      80   80     all
+      90   90     all
+     100  100     all
+
+    Each run was then taken backward, which restored every starting bit.
+
+    Recommended: 4 fractional bits, with a word length of 5.
+    A check run at 72 bits overflows at step 63 (t = 63): position of star 1. Add a finer precision.
+
+    """
+  with_tool(() => {
+    expect run_command(command, input: input) == CommandResult { stdout: expected }
+  })
+}
+
 test "nothing is recommended when the reference overflows" with scenarios {
   with_tool(() => {
     ran = run_command("lone.csv --bits 1,8 --dt 2 --steps 30 --tolerance 99 --integer-bits 3")
