@@ -32,6 +32,11 @@ OUTCOMES = [
     "Try some --softening",
     "That's the reference itself",
     "The reference's own rounding",
+    "A check run .* departs from it at step 0",
+    "A check run .* departs from it at step [1-9]",
+    "A check run .* overflows .*position",
+    "A check run .* overflows .*momentum",
+    "A check run .* overflows .*collide",
 ]
 
 
@@ -174,6 +179,18 @@ def digits_over_time(trials, reference, options):
             yield f"{step} {time_at(step, options)} " + " ".join(cell(run, step) for run in trials)
 
 
+def check_run_warning(stars, best, reference, options):
+    finer = simulate(stars, options, reference.bits + 64, options["steps"])
+    # Its history ends before a step that overflows, so a departure always comes first.
+    if (step := departure(best, finer, options)) is not None:
+        event = f"departs from it {at_step(step, options)}"
+    elif finer.cause:
+        event = overflow(finer, options)
+    else:
+        return None
+    return f"A check run at {finer.bits:,} bits {event}. Add a finer precision."
+
+
 def recommendation(stars, trials, reference, options):
     if reference.cause:
         remedy = "some --softening" if "collide" in reference.cause else "more --integer-bits"
@@ -191,6 +208,8 @@ def recommendation(stars, trials, reference, options):
     lost = half_bit * (1 + 2 * steps) + lost_speed * steps * Fraction(options["dt"])
     if best is reference:
         yield "That's the reference itself, which nothing has checked. Add a finer precision."
+    elif warning := check_run_warning(stars, best, reference, options):
+        yield warning
     elif 3 * lost**2 > Fraction(options["tolerance"]) ** 2:
         yield "The reference's own rounding might exceed the tolerance. Add a finer precision."
 
@@ -272,6 +291,29 @@ def lined_up_case(rng):
     return rows, sorted(rng.sample(range(9), rng.randint(2, 4))), options
 
 
+def faint_case(rng):
+    """Offsets, speeds and pulls that even the reference may round away bring out the check run."""
+    mass, gravity, speeds = rng.choice([
+        ("1", "1e-30", ["0.0625", "-0.0625"]),
+        ("100", "2e-6", ["0"]),
+        ("1", "0", ["1e-18", "1e-22"]),
+    ])
+    axis, rows = rng.randrange(3), []
+    for place in rng.sample(["-0.5", "0", "0.01", "0.5"], rng.randint(1, 3)):
+        row = [mass] + ["0"] * 6
+        row[1 + axis], row[4 + axis] = place, rng.choice(speeds)
+        rows.append(row)
+    options = {
+        "dt": rng.choice(["1", "3.2", "8"]),
+        "steps": rng.randint(0, 30),
+        "tolerance": rng.choice(["0", "1e-17", "0.25", "4", "4"]),
+        "integer-bits": rng.choice([0, 0, 15]),
+        "softening": "0",
+        "gravity": gravity,
+    }
+    return rows, sorted(rng.sample(range(4), rng.randint(2, 3))), options
+
+
 def try_case(make_case, rng):
     rows, precisions, options = make_case(rng)
     given = precisions + rng.sample(precisions, rng.randint(0, 1))
@@ -289,7 +331,7 @@ def try_case(make_case, rng):
 
 seen = Counter()
 for seed in range(300):
-    for make_case in (scattered_case, lined_up_case):
+    for make_case in (scattered_case, lined_up_case, faint_case):
         seen.update(try_case(make_case, random.Random(seed)))
 assert len(seen) == len(OUTCOMES), f"these never came up: {set(OUTCOMES) - set(seen)}"
 print(seen)
