@@ -1,12 +1,7 @@
 # Notes
 
 ## Open questions
-- **Should the finest run be checked against a finer one?** It's trusted, as the spec says. So if it
-  rounds away the small offset that sets off an instability, the runs agree and nothing warns. Put
-  two unit masses at x = ±1 with vy = ∓0.9, and a third at rest at x = 1e-12, with G = 0.65. Over
-  2,000 steps of 0.01 at a tolerance of 0.01, `--bits 24,32` recommends 24, but adding 128 shows
-  that both are off by 1.8. The alternative is an extra run at, say, twice the finest's bits, which
-  takes longer and still proves nothing.
+There are none.
 
 ## Rules that must always hold
 1. Running forward and then backward restores every starting bit.
@@ -16,6 +11,9 @@
    first step at which it did.
 5. Of the precisions that are good enough, I'm given the cheapest.
 6. The report never credits a precision with a digit that it lost.
+7. If a precision cheaper than the reference is recommended, and it strays from the check run by more
+   than my tolerance, I'm told the first step at which it did.
+8. The check run never changes which precision is recommended.
 
 ## Other rules
 - The tolerance is on positions alone, in the input's unit of length, at the start and after every
@@ -43,7 +41,9 @@
   doesn't.
 - The report warns if the reference's roundings could add up to more than the tolerance. It counts
   half of the last bit, along each axis, for every rounding of a star's position or momentum, and
-  supposes that what a momentum loses moves the star for the whole run.
+  supposes that what a momentum loses moves the star for the whole run. A line from the check run
+  replaces this warning.
+- The check run is compared, and overflows, by the same rules as any other run.
 - Precisions may come in any order, and a repeated one counts once. Stars are numbered from 1.
 - There has to be a star. Masses and dt are positive, and the tolerance, ε and G aren't negative.
   Other CSV columns are ignored, and only they may share a name.

@@ -54,7 +54,7 @@ Numbers such as `0.1` and `6.674e-11` are read exactly.
 
 It exits with 0 if it recommends a precision, 1 if it can't because the reference overflowed, 2 for
 bad input, and 3 if the report couldn't be written, though a closed pipe ends it quietly with 141.
-The example takes about 2 seconds, and 100 stars for 2,000 steps at six precisions about 45.
+The example takes about 2 seconds, and 100 stars for 2,000 steps at six precisions about 65.
 
 ## Reading the report
 - **word** is the length of a stored number: a sign, the integer bits and the fractional bits.
@@ -66,12 +66,30 @@ If a cluster is really unstable, as above, every precision keeps losing digits a
 rate, and more bits only put off the departure. If it's stable, the losses slow down, and they're
 just rounding. Run the same command on examples/binary.csv to see that.
 
-Errors and digits are measured against the reference, and not the true motion. If it rounds away
-whatever sets off an instability, the runs can agree and all be wrong, with no warning. So make it
-much finer than any precision that you might use, and than the smallest detail in your stars.
-
 All the runs share one `--dt`, so the report says nothing of the error that the step's size causes.
 Fixed point works best in units that keep masses, lengths and speeds near 1.
+
+## The check run
+Errors and digits are measured against the reference, and not the true motion. If it rounds away
+whatever sets off an instability, the runs can agree and all be wrong. So when a precision cheaper
+than the reference is recommended, it's also compared with a *check run*, which has 64 more
+fractional bits than the reference, and the same integer bits. If that departs or overflows, a line
+under the recommendation gives whichever came first:
+
+```text
+A check run at 96 bits departs from it at step 1,502 (t = 15.02). Add a finer precision.
+A check run at 72 bits overflows at step 63 (t = 63): position of star 1. Add a finer precision.
+```
+
+It never changes the tables, the recommended precision, the final stars or the exit code, and it
+isn't taken backward.
+
+A still smaller detail can escape the check run too, with no warning. So make the reference much
+finer than any precision that you might use, and than the smallest detail in your stars.
+
+It costs one pass forward at its own precision, and another at the recommended one. That adds about
+40% to the time with five or six precisions, and about 80% with two. It stops as soon as it has
+something to report, and costs nothing if the reference, or nothing, is recommended.
 
 ## The arithmetic
 A run stores each star's position and momentum, rounded to its precision. A step is a leapfrog:
@@ -107,6 +125,10 @@ Proved:
   recommended run has no such step, or is the reference.
 - Every run with a shorter word overflowed or departed. Something is recommended unless the
   reference overflows.
+- There's a check run just when a precision cheaper than the reference is recommended. It solves the
+  same problem, with 64 more fractional bits than the reference and the same integer bits. It finds
+  the first step at which the recommended run was beyond the tolerance from it. If there's none, it
+  takes every step, unless it overflows.
 - A run's worst error is exactly the largest of any star at any step that it took. So is each entry
   behind the table of digits over time, up to its own step, and an entry is left out just when the
   run had overflowed by then.
@@ -129,5 +151,5 @@ Only tested:
 - That a reference is called coarse whenever its rounding does pass the tolerance: against a far
   finer run, in clusters whose gravity is too weak to magnify an error.
 
-test/model.py works out 600 random cases in exact fractions, and writes its own report for each. The
+test/model.py works out 900 random cases in exact fractions, and writes its own report for each. The
 built program's has to match it word for word, and its final positions bit for bit.

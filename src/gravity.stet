@@ -2,7 +2,7 @@
 import big { Integer, power }
 import ./fraction { Fraction }
 import ./vector { Axis, Vector, scaling_keeps_opposites, total_along }
-import ./word { Bits, Overflow }
+import ./word { Overflow }
 
 pub type Gravity {
   strength: Fraction,  // G dt 2^(3 bits), which leaves an impulse in units of the last bit.
@@ -10,7 +10,7 @@ pub type Gravity {
 }
   claim @softening_squared.value() >= 0
 
-pub fn Gravity.new(constant: Fraction, softening: Fraction, dt: Fraction, bits: Bits) -> Gravity {
+pub fn Gravity.new(constant: Fraction, softening: Fraction, dt: Fraction, bits: Size) -> Gravity {
   claim result.is_for(constant, softening, dt, bits)
   claim result.is_singular() == (constant.top() != 0 and dt.top() != 0 and softening.top() == 0)
 

@@ -1,6 +1,6 @@
 import ./helpers { number }
 
-fn gravity(softening: Str, bits: Bits) -> Gravity {
+fn gravity(softening: Str, bits: Size) -> Gravity {
   Gravity(constant: number("2"), softening: number(softening), dt: number("0.25"), bits: bits)
 }
 

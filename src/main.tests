@@ -60,7 +60,9 @@ test "runs that agree only because nothing moves come with a warning" with scena
   command = "- --bits 8,16 --dt {dt} --steps 100 --tolerance {tolerance}"
   with_tool(() => {
     ran = run_command(command, input: "{header}{mass},0,0,0,1,0,0")
-    expect ran.stdout.contains("a word length of 24.\nThe reference's own rounding might exceed")
+    expect ran.stdout.contains(
+      "a word length of 24.\nA check run at 80 bits departs from it at step 11 ("
+    )
   })
 }
 
@@ -68,16 +70,19 @@ test "a star that no run moves comes with a warning, if it should pass the toler
     with scenarios {
   // Each half step, and each pull, is just under half of the reference's last bit. The lone star
   // should go 0.64, and the one that 20 others pull should go 1.8.
-  (rows, options) = each(
-    ("1000,0,0,0,0.0037,0.0037,0.0037\n", "--steps 100 --tolerance 0.2"),
+  (rows, options, step) = each(
+    ("1000,0,0,0,0.0037,0.0037,0.0037\n", "--steps 100 --tolerance 0.2", 32),
     (
       "1,0,0,0,0,0,0\n" + "1,100,0,0,0,0,0\n".repeat(20),
       "--steps 10 --tolerance 0.5 --gravity 18 --softening 1",
+      6,
     ),
   )
   with_tool(() => {
     ran = run_command("- --bits 4,8 --dt 1 {options}", input: header + rows)
-    expect ran.stdout.contains("a word length of 20.\nThe reference's own rounding might exceed")
+    expect ran.stdout.contains(
+      "a word length of 20.\nA check run at 72 bits departs from it at step {step} ("
+    )
   })
 }
 
@@ -186,6 +191,77 @@ test "a check run that overflows says where and why" with scenarios {
     """
   with_tool(() => {
     expect run_command(command, input: input) == CommandResult { stdout: expected }
+  })
+}
+
+test "a check run adds nothing if it would only depart after the last step" with scenarios {
+  input = "{header}1,1,0,0,0,-0.9,0\n1,-1,0,0,0,0.9,0\n1,1e-12,0,0,0,0,0\n"
+  command = "- --bits 24,32 --dt 0.01 --steps 1501 --tolerance 0.01 --gravity 0.65"
+  expected = """
+    3 stars, 1,501 steps of 0.01 to t = 15.01, tolerance 0.01
+
+    bits  word  worst error  digits  result
+      24    40       2.2e-5       4  stays within tolerance
+      32    48            -       -  reference
+
+    Decimal digits that survive over time:
+     step      t  24 bits
+        0      0      all
+      151   1.51        5
+      302   3.02        5
+      453   4.53        5
+      604   6.04        5
+      755   7.55        5
+      906   9.06        4
+    1,057  10.57        4
+    1,208  12.08        4
+    1,359  13.59        4
+    1,501  15.01        4
+
+    Each run was then taken backward, which restored every starting bit.
+
+    Recommended: 24 fractional bits, with a word length of 40.
+
+    """
+  with_tool(() => {
+    expect run_command(command, input: input) == CommandResult { stdout: expected }
+  })
+}
+
+test "an error from the check run that equals the tolerance is within it" with scenarios {
+  input = "{header}1,0,0,0,0.0009765625,0,0\n"
+  command = "- --bits 4,8 --dt 1 --steps 4 --tolerance 0.00390625"
+  expected = """
+    1 star, 4 steps of 1 to t = 4, tolerance 0.00390625
+
+    bits  word  worst error  digits  result
+       4    20            0     all  stays within tolerance
+       8    24            -       -  reference
+
+    Decimal digits that survive over time:
+    step  t  4 bits
+       0  0     all
+       1  1     all
+       2  2     all
+       3  3     all
+       4  4     all
+
+    Each run was then taken backward, which restored every starting bit.
+
+    Recommended: 4 fractional bits, with a word length of 20.
+    The reference's own rounding might exceed the tolerance. Add a finer precision.
+
+    """
+  with_tool(() => {
+    expect run_command(command, input: input) == CommandResult { stdout: expected }
+  })
+}
+
+test "a check run can depart at the start, and its bits take commas" with scenarios {
+  with_tool(() => {
+    command = "- --bits 8,1000 --dt 1 --steps 0 --tolerance 0"
+    ran = run_command(command, input: "{header}1,1e-310,0,0,0,0,0")
+    expect ran.stdout.contains("\nA check run at 1,064 bits departs from it at step 0 (t = 0).")
   })
 }
 

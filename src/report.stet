@@ -107,11 +107,25 @@ fn recommendation(study: Study) -> Text {
   var text = "Recommended: {bits}, with a word length of {word.length().with_commas()}.\n"
   if word == study.reference.word() {
     text += "That's the reference itself, which nothing has checked. Add a finer precision.\n"
+  } else if check_run_warning(study) is some(warning) {
+    text += warning
   } else if study.plan.has_coarse_reference() {
     text += "The reference's own rounding might exceed the tolerance. Add a finer precision.\n"
   }
 
   text
+}
+
+fn check_run_warning(study: Study) -> Text? {
+  finer = try study.check_run()
+  event = if finer.departure is some(step) {
+    "departs from it {at_step(study.plan, step)}"
+  } else {
+    overflow(study.plan, try finer.run.overflow)
+  }
+
+  bits = finer.run.word().fraction_bits.with_commas()
+  "A check run at {bits} bits {event}. Add a finer precision.\n"
 }
 
 // Lists the stars where the reference ended, to enough places to tell any two positions apart.

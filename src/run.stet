@@ -4,7 +4,7 @@ import ./fraction { Fraction }
 import ./leapfrog { Leapfrog, Physics, State }
 import ./stars { Star }
 import ./vector { Vector }
-import ./word { Bits, Overflow, Word }
+import ./word { Overflow, Word }
 
 // Step 0 means that the start itself didn't fit.
 pub data Stop { step: Size, cause: Overflow }
@@ -53,7 +53,7 @@ pub fn Run.new(stars: [Star], physics: Physics, word: Word) -> Run {
   }
 }
 
-fn round_stars(stars: [Star], bits: Bits) -> State {
+fn round_stars(stars: [Star], bits: Size) -> State {
   claim is_rounded_start(result, stars, bits)
 
   one = Fraction.whole(1).shifted(bits)

@@ -1,5 +1,6 @@
 // Runs all the precisions side by side, and recommends one.
 import parallel
+import ./check_run { CheckRun }
 import ./checkpoint { Checkpoint, checkpoints_stay_true }
 import ./distance { Distance }
 import ./fraction { Fraction }
@@ -19,11 +20,11 @@ pub data Plan {
   precisions: Precisions,
 }
 
-fn Plan.word(self, fraction_bits: Bits) -> Word {
+fn Plan.word(self, fraction_bits: Size) -> Word {
   Word { integer_bits: @integer_bits, fraction_bits }
 }
 
-fn Plan.start(self, bits: Bits) -> Run { Run(@stars, @physics, @word(bits)) }
+fn Plan.start(self, bits: Size) -> Run { Run(@stars, @physics, @word(bits)) }
 
 pub fn Plan.time_at(self, step: Size) -> Fraction { @physics.dt.times(Fraction.whole(step)) }
 
@@ -161,4 +162,23 @@ pub fn Study.recommended(self) -> read Run? {
 
 pub spec fn Study.stayed_close(self, run: Run) -> Bool {
   every step in 0..=@plan.steps { not has_strayed(run, @reference, step, @plan.tolerance) }
+}
+
+const check_run_extra_bits = 64
+
+// Compares the recommended run with a finer one than the reference, unless it's the reference.
+pub fn Study.check_run(self) -> CheckRun? {
+  claim (result is not none)
+    == (@recommended() is some(run) and run.word().fraction_bits < @reference.word().fraction_bits)
+  claim if result is some(finer) and @recommended() is some(run) {
+    finer.has_checked(run, @plan.tolerance)
+      and finer.run.solves(@plan.stars, @plan.physics)
+      and finer.run.word().integer_bits == @plan.integer_bits
+      and finer.run.word().fraction_bits == @reference.word().fraction_bits + 64
+  }
+
+  checked = try @recommended()
+  if checked.word() == @reference.word() { return none }
+  bits = @plan.precisions.finest() + check_run_extra_bits
+  CheckRun.conduct(@plan.start(bits), checked, @plan.tolerance)
 }

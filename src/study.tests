@@ -12,7 +12,7 @@ fn lone_star(speed: Str, bits: Str, steps: Size, tolerance: Str) -> Study {
   })
 }
 
-fn Study.recommended_bits(self) -> Bits? { (try @recommended()).word().fraction_bits }
+fn Study.recommended_bits(self) -> Size? { (try @recommended()).word().fraction_bits }
 
 test "a tighter tolerance needs more bits, and in the end the reference's" {
   // The speed is 21/256. In 8 steps, 2, 4 and 6 bits are off by 21/16, 5/16 and 1/16.
@@ -58,6 +58,22 @@ test "the reference is too coarse only if its rounding could pass the tolerance"
   plan = Plan { ..lone_star("0", "2,4", steps: 3, tolerance: limit).plan, stars }
   expect not plan.has_coarse_reference()
   expect Plan { ..plan, tolerance: number(below) }.has_coarse_reference()
+}
+
+test "a reference that freezes a star which should pass the tolerance is called coarse" {
+  (star, others, bits, dt, steps, tolerance) = each(
+    ("1e-9, 0,0,0, 1,0,0", 0, "8,16", "1", 100, "10"),
+    ("1, 0,0,0, 1,0,0", 0, "8,16", "1e-6", 100, "1e-5"),
+    ("1000, 0,0,0, 0.0037,0.0037,0.0037", 0, "4,8", "1", 100, "0.2"),
+    ("1, 0,0,0, 0,0,0", 20, "4,8", "1", 10, "0.5"),
+  )
+  plan = Plan {
+    ..lone_star("0", bits, steps: steps, tolerance: tolerance).plan,
+    stars: cluster([star, "1, 100,0,0, 0,0,0\n".repeat(others)]),
+    physics: Physics { ..physics(dt: dt, softening: "1"), gravity: number("18") },
+  }
+
+  expect plan.has_coarse_reference()
 }
 
 type UpTo20 = Int where 0 <= it <= 20

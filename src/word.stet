@@ -5,8 +5,9 @@ import ./vector { Axis, Vector }
 // A number with this many bits would take half a gigabyte, so time and memory run out first.
 pub type Bits = Int where 0 <= it <= 0xffff_ffff
 
-// A word has a sign, and a magnitude with these bits before and after its point.
-pub data Word { integer_bits: Bits, fraction_bits: Bits }
+// A word has a sign, and a magnitude with these bits before and after its point. A check run may
+// have more fractional bits than the user can ask for.
+pub data Word { integer_bits: Bits, fraction_bits: Size }
 
 // Why a run can't go on. Each star is given by its index.
 pub type Overflow =
