@@ -105,9 +105,9 @@ every precision solves the same problem, and ε² is rounded up to twice the fra
 backward subtracts the same amounts.
 
 ## What's proved, and what's tested
-The proofs start from the stars and options once they've been read, and stop at the numbers that the
-report is written from. They cover every run that ends without a panic and has enough memory, and
-rely on the claims of Stet's big-integer library.
+The proofs start from the stars and options once they've been read, and most stop at the numbers
+that the report is written from. They cover every run that ends without a panic and has enough
+memory, and rely on the claims of Stet's big-integer library.
 
 Proved:
 - Running forward and then backward restores every starting bit, and can't overflow on the way back.
@@ -129,6 +129,8 @@ Proved:
   same problem, with 64 more fractional bits than the reference and the same integer bits. It finds
   the first step at which the recommended run was beyond the tolerance from it. If there's none, it
   takes every step, unless it overflows.
+- If the check run finds such a step, the report's last line gives it. Whatever it finds, the
+  "Recommended" line names the precision that was chosen without it.
 - A run's worst error is exactly the largest of any star at any step that it took. So is each entry
   behind the table of digits over time, up to its own step, and an entry is left out just when the
   run had overflowed by then.
@@ -147,7 +149,7 @@ Only tested:
 - That the updates amount to gravity: against steps worked by hand and a Kepler orbit.
 - Reading the stars and the options other than `--bits`, and passing them all to the study.
 - Writing the report: which number goes in which cell, which steps get a row, which cause is named
-  when there are several, the warnings, the final stars and the exit code.
+  when there are several, the other warnings, the final stars and the exit code.
 - That a reference is called coarse whenever its rounding does pass the tolerance: against a far
   finer run, in clusters whose gravity is too weak to magnify an error.
 

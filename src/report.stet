@@ -9,6 +9,11 @@ pub fn render(study: Study) -> Text {
   // The report says that the runs were taken backward, so they have to be.
   claim Study.rewinds_exactly(study) returned true
 
+  // A departure from the check run is never left out, or hidden by another warning.
+  claim if study.check_run() is some(finer) and finer.departure is some(step) {
+    result.ends_with("departs from it {at_step(study.plan, step)}. Add a finer precision.\n")
+  }
+
   [
     heading(study.plan),
     precision_table(study),
@@ -25,6 +30,8 @@ fn heading(plan: Plan) -> Text {
 }
 
 fn at_step(plan: Plan, step: Size) -> Text {
+  claim result.starts_with("at step {step.with_commas()} ")
+
   "at step {step.with_commas()} (t = {plan.time_at(step)})"
 }
 
@@ -92,6 +99,11 @@ fn reversal(study: Study) -> Text {
 }
 
 fn recommendation(study: Study) -> Text {
+  // The study's choice is the one that's named, whatever the check run finds.
+  claim if study.recommended() is some(run) {
+    result.starts_with("Recommended: {run.word().fraction_bits.with_commas()} ")
+  }
+
   run = study.recommended() else {
     remedy = if study.reference.overflow?.cause is some(:collision(_, _)) {
       "some --softening"
