@@ -4,6 +4,7 @@
 The model works on exact fractions in the user's units, and finds each star's impulses separately.
 It writes a report of its own, and the program's has to match it word for word.
 """
+import itertools
 import math
 import os
 import random
@@ -235,11 +236,11 @@ def model_report(stars, trials, reference, options):
 
 
 def check_final_stars(report, stars, state, bits):
-    half_place = Fraction(1, 2 * 10 ** math.ceil(bits / 3))
     for line, star, position, momentum in zip(report.splitlines()[-len(stars):], stars, *state):
         shown = [Fraction(cell) for cell in line.split()[1:]]
         assert [round(x * 2**bits) for x in shown[:3]] == [x * 2**bits for x in position], line
-        assert all(abs(v - p / star[0]) <= half_place for v, p in zip(shown[3:], momentum)), line
+        places = math.ceil(bits / 3) + next(k for k in itertools.count() if star[0] <= 10**k)
+        assert shown[3:] == [round(p / star[0], places) for p in momentum], line
 
 
 def check(stars, precisions, options, ran):
