@@ -14,6 +14,7 @@ There are none.
 7. If a precision cheaper than the reference is recommended, and it strays from the check run by more
    than my tolerance, I'm told the first step at which it did.
 8. The check run never changes which precision is recommended.
+9. The final stars never show two different stored momenta of a star as the same velocity.
 
 ## Other rules
 - The tolerance is on positions alone, in the input's unit of length, at the start and after every
@@ -34,8 +35,9 @@ There are none.
 - The table of digits over time has the start, the last step, and every nth step, where n is a tenth
   of the steps, rounded up. Each row goes by the worst error up to its step. If the reference
   overflows, the table just stops, with no extra row for its last good step.
-- The final stars have a third as many decimal places as the reference has fractional bits, rounded
-  up. That tells any two positions apart, but not always two momenta of a heavy star.
+- A final position has a third as many decimal places as the reference has fractional bits, rounded
+  up. A velocity has k more, where k is the smallest whole number, 0 or more, with the star's mass at
+  most 10^k. Both are rounded to the nearest, a tie to even, and trailing zeros are dropped.
 - An error that equals the tolerance is within it. A run that departs and comes back has departed.
 - A cheap precision that qualifies is recommended even if a finer one, other than the reference,
   doesn't.

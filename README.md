@@ -136,6 +136,8 @@ Proved:
   run had overflowed by then.
 - A decimal place counts as surviving just when no star, at any step so far, was off by more than
   half a unit in it.
+- The number of places that's worked out for a final velocity is enough, at any mass, for the
+  momentum's last bit to change the last of them. Printing it to those places is only tested.
 
 Checked each time the program runs:
 - The library's integer square root isn't proved, so each one in a step is checked, and a wrong one
@@ -150,8 +152,10 @@ Only tested:
 - Reading the stars and the options other than `--bits`, and passing them all to the study.
 - Writing the report: which number goes in which cell, which steps get a row, which cause is named
   when there are several, the other warnings, the final stars and the exit code.
+- That a final velocity, as it's printed, gives back the very momentum that's stored.
 - That a reference is called coarse whenever its rounding does pass the tolerance: against a far
   finer run, in clusters whose gravity is too weak to magnify an error.
 
 test/model.py works out 900 random cases in exact fractions, and writes its own report for each. The
-built program's has to match it word for word, and its final positions bit for bit.
+built program's has to match it word for word, its final positions bit for bit, and its final
+velocities digit for digit.

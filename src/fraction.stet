@@ -65,6 +65,23 @@ pub fn Fraction.rounded(self, rounding: Round) -> Integer {
   @numerator.div_rounded(@denominator, rounding) else panic("a denominator is positive")
 }
 
+// Returns the smallest k, 0 or more, for which this is at most 10^k.
+pub fn Fraction.ceil_log10(self) -> Size {
+  claim @top() <= @bottom() * power(10, result)
+  claim every smaller in 0..result { @top() > @bottom() * power(10, smaller) }
+
+  var exponent: Size = 0, limit = @denominator
+  while @numerator.compare(limit) > 0 {
+    invariant limit.value() == @bottom() * power(10, exponent)
+    invariant every smaller in 0..exponent { @top() > @bottom() * power(10, smaller) }
+
+    exponent += 1
+    limit = limit.mul_int(10)
+  }
+
+  exponent
+}
+
 fn power_of_ten(exponent: Int) -> Fraction {
   ten = Integer.from_int(10)
   Fraction { numerator: ten.pow(max(exponent, 0)), denominator: ten.pow(max(-exponent, 0)) }

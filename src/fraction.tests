@@ -34,6 +34,11 @@ expect number("19.5").to_decimal(0) == "20"
 expect number("0.25").plus(number("-1.5")).to_decimal(3) == "-1.25"
 expect number("0.3").times(number("-0.5")).shifted(4).to_decimal(3) == "-2.4"
 
+test "a power of ten is its own ceiling, and a ceiling is never below 10^0" {
+  (text, exponent) = each(("1e-9", 0), ("1.00", 0), ("1.01", 1), ("1000", 3), ("1000.1", 4))
+  expect number(text).ceil_log10() == exponent
+}
+
 expect number("1").to_scientific() == "1.0e0"
 expect number("1234").to_scientific() == "1.2e3"
 expect number("0.0994").to_scientific() == "9.9e-2"
