@@ -286,6 +286,31 @@ test "stars in one place need softening" with scenarios {
   })
 }
 
+test "a collision suggests a finer precision too" with scenarios {
+  // These stars only meet because both precisions round them to one place.
+  input = "{header}1,0,0,0,0,0,0\n1,0.001,0,0,0,0,0\n"
+  command = "- --bits 4,8 --dt 0.00001 --steps 1 --tolerance 1"
+  expected = """
+    2 stars, 1 step of 0.00001 to t = 0.00001, tolerance 1
+
+    bits  word  worst error  digits  result
+       4    20            0       -  within tolerance until the reference overflows
+       8    24            -       -  reference; overflows at step 1 (t = 0.00001): stars 1 and 2 collide
+
+    Decimal digits that survive over time:
+    step  t  4 bits
+       0  0     all
+
+    Each run was then taken backward, which restored every starting bit.
+
+    Nothing is recommended, because the reference overflows. Try some --softening, or a finer precision.
+
+    """
+  with_tool(() => {
+    expect run_command(command, input: input) == CommandResult { exit_code: 1, stdout: expected }
+  })
+}
+
 test "with no gravity, stars may share a place" with scenarios {
   // Four bits put both stars at 0, which is well within the tolerance.
   neighbors = "{header}1,0,0,0,0,0,0\n1,0.01,0,0,0,0,0\n"
