@@ -280,7 +280,8 @@ test "stars in one place need softening" with scenarios {
   command = "- --bits 4,8 --dt 1 --steps 5 --tolerance 1"
   with_tool(() => {
     ran = run_command(command, input: twins)
-    expect ran.exit_code == 1 and ran.stdout.ends_with("Try some --softening.\n")
+    expect ran.exit_code == 1
+      and ran.stdout.ends_with("Try some --softening, or a finer precision.\n")
     expect ran.stdout.contains("overflows at step 1 (t = 1): stars 1 and 2 collide\n")
     expect run_command("{command} --softening 0.001", input: twins).exit_code == 0
   })

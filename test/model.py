@@ -194,7 +194,8 @@ def check_run_warning(stars, best, reference, options):
 
 def recommendation(stars, trials, reference, options):
     if reference.cause:
-        remedy = "some --softening" if "collide" in reference.cause else "more --integer-bits"
+        collided = "collide" in reference.cause
+        remedy = "some --softening, or a finer precision" if collided else "more --integer-bits"
         yield f"Nothing is recommended, because the reference overflows. Try {remedy}."
         return
 
