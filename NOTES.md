@@ -30,6 +30,8 @@ There are none.
   and sums that lead to them are exact.
 - Two stars in the same place when the impulses are worked out, with no softening, count as an
   overflow, since their pull is infinite. If G is 0, there's no pull, and they carry on.
+- If the reference's stars collide, the report suggests some softening or a finer precision, whether
+  or not it was rounding that brought them together.
 - The cause that's given for an overflow is the first that the step meets, with the lowest-numbered
   stars. At the start a position comes before a momentum, and in a step a collision does.
 - The table of digits over time has the start, the last step, and every nth step, where n is a tenth

@@ -108,7 +108,7 @@ fn recommendation(study: Study) -> Text {
 
   run = study.recommended() else {
     remedy = if study.reference.overflow?.cause is some(:collision(_, _)) {
-      "some --softening"
+      "some --softening, or a finer precision"
     } else {
       "more --integer-bits"
     }
