@@ -143,9 +143,9 @@ Checked each time the program runs:
 - The library's integer square root isn't proved, so each one in a step is checked, and a wrong one
   would panic.
 - It takes every run back to its start before it reports, and would panic if one didn't get there.
-  It's proved that the report asks for this, and that rewinding a run takes as many steps backward
-  as it took forward. The parallel loop between the two, which rewinds each run, is neither proved
-  nor tested.
+  It's proved that the report asks for this, that the parallel loop yields every run's start, that
+  each of its passes really rewinds its run, and that this takes as many steps backward as the run
+  took forward. The check run isn't rewound.
 
 Only tested:
 - That the updates amount to gravity: against steps worked by hand and a Kepler orbit.

@@ -46,6 +46,35 @@ test "a report has each precision's fate, and a recommendation" with scenarios {
   })
 }
 
+test "every run is taken backward, even one that overflowed partway" with scenarios {
+  // The report panics unless each of the three runs has been brought back to its own start.
+  input = "{header}1,0,0,0,0.625,0,0\n"
+  command = "- --bits 0,8,32 --dt 2 --steps 3 --tolerance 0.01 --integer-bits 2"
+  expected = """
+    1 star, 3 steps of 2 to t = 6, tolerance 0.01
+
+    bits  word  worst error  digits  result
+       0     3       7.5e-1       -  departs at step 1 (t = 2); overflows at step 2 (t = 4): position of star 1
+       8    11            0     all  stays within tolerance
+      32    35            -       -  reference
+
+    Decimal digits that survive over time:
+    step  t  0 bits  8 bits
+       0  0     all     all
+       1  2       0     all
+       2  4       -     all
+       3  6       -     all
+
+    Each run was then taken backward, which restored every starting bit.
+
+    Recommended: 8 fractional bits, with a word length of 11.
+
+    """
+  with_tool(() => {
+    expect run_command(command, input: input) == CommandResult { stdout: expected }
+  })
+}
+
 test "recommending the reference comes with a warning" with scenarios {
   with_tool(() => {
     ran = run_command("- --bits 1,2 --dt 2 --steps 1 --tolerance 0", input: lone_star)

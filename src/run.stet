@@ -171,15 +171,8 @@ pub fn Run.advance(edit self) {
   @steps += 1
 }
 
-pub fn Run.rewinds_exactly(self) -> Bool {
-  claim result
-  claim Run.rewound(self) returned _
-
-  (@rewound() catch _ { return false }) == @start
-}
-
 // Returns the state that's reached by taking as many steps backward as the run has taken forward.
-fn Run.rewound(self) -> State {
+pub fn Run.rewound(self) -> State {
   // Running forward and then backward restores every starting bit.
   claim succeeds and result == @start
   claim Leapfrog.step(direction: :backward).calls.size == @steps

@@ -123,7 +123,16 @@ pub fn Study.rewinds_exactly(self) -> Bool {
   claim result
 
   runs = [@reference] + @trials.map(trial => trial.run)
-  parallel.map(runs, run => run.rewinds_exactly()).all(is_exact => is_exact)
+  reached = parallel.map(runs, run => {
+    claim Run.rewound(run) returned _
+
+    run.rewound()
+  }) catch _ {
+    return false
+  }
+
+  // The starts aren't taken from `runs`, so that leaving a run out of it breaks the claim.
+  reached == [@reference.start] + @trials.map(trial => trial.run.start)
 }
 
 // Returns the cheapest run that stayed within the tolerance. That's the reference if no other did.
