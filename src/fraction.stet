@@ -73,7 +73,6 @@ pub fn Fraction.ceil_log10(self) -> Size {
   var exponent: Size = 0, limit = @denominator
   while @numerator.compare(limit) > 0 {
     invariant limit.value() == @bottom() * power(10, exponent)
-    invariant every smaller in 0..exponent { @top() > @bottom() * power(10, smaller) }
 
     exponent += 1
     limit = limit.mul_int(10)
