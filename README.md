@@ -129,8 +129,8 @@ Proved:
   same problem, with 64 more fractional bits than the reference and the same integer bits. It finds
   the first step at which the recommended run was beyond the tolerance from it. If there's none, it
   takes every step, unless it overflows.
-- If the check run finds such a step, the report's last line gives it. Whatever it finds, the
-  "Recommended" line names the precision that was chosen without it.
+- If the check run finds such a step, the report gives it. Whatever it finds, the "Recommended" line
+  names the precision that was chosen without it.
 - A run's worst error is exactly the largest of any star at any step that it took. So is each entry
   behind the table of digits over time, up to its own step, and an entry is left out just when the
   run had overflowed by then.
