@@ -15,6 +15,9 @@ There are none.
    than my tolerance, I'm told the first step at which it did.
 8. The check run never changes which precision is recommended.
 9. The final stars never show two different stored momenta of a star as the same velocity.
+10. I'm told "Unstable" or "No sign of instability" only if, in every row, rounding is under a tenth
+    of the separation and the energy change is at most 0.01.
+11. A valid nudge never changes the rest of the report, or the exit code.
 
 ## Other rules
 - The tolerance is on positions alone, in the input's unit of length, at the start and after every
@@ -47,7 +50,14 @@ There are none.
   half of the last bit, along each axis, for every rounding of a star's position or momentum, and
   supposes that what a momentum loses moves the star for the whole run. A line from the check run
   replaces this warning.
-- The check run is compared, and overflows, by the same rules as any other run.
+- The check run, the twin and the finer copies are compared, and overflow, by the same rules as any
+  other run.
+- The twin's span includes step 0 and its own last step. An overflow after it isn't in the twin's
+  section, so there can be a verdict though the reference overflows later and nothing is recommended.
+- A nudge that the reference's precision rounds away leaves a separation of 0. Any rounding, even 0,
+  is a tenth of that or more, so the verdict is "Undecided".
+- The bits are estimated if the next finest precision departed, even if it went on to overflow, and
+  not if it only overflowed. An estimate of 1 reads "1 fractional bit".
 - Precisions may come in any order, and a repeated one counts once. Stars are numbered from 1.
 - There has to be a star. Masses and dt are positive, and the tolerance, ε and G aren't negative.
   Other CSV columns are ignored, and only they may share a name.
