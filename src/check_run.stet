@@ -1,5 +1,5 @@
 // A run that's finer than the reference, which may have rounded away the same detail as the run
-// that it vouched for.
+// that it vouched for. The nudged twin's departure from the reference is found in the same way.
 import ./distance { Distance }
 import ./fraction { Fraction }
 import ./run { Run }

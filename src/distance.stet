@@ -55,6 +55,10 @@ pub fn Distance.exceeds(self, limit: Fraction) -> Bool {
   @squared.exceeds(limit.times(limit))
 }
 
+pub fn Distance.max(self, other: Distance) -> Distance {
+  if other.squared.exceeds(@squared) { other } else { self }
+}
+
 // Returns how many decimal places are still right in a number that's off by this much, or none if
 // they all are. A place is right if the error is at most half a unit in it.
 pub fn Distance.correct_places(self) -> Size? {

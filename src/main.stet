@@ -2,6 +2,7 @@
 import cli
 import io
 import system
+import ./experiment { Experiment }
 import ./fraction { Fraction, NonNegative, Positive }
 import ./leapfrog { Physics }
 import ./precisions { Precisions }
@@ -22,7 +23,13 @@ data Options {
   integer_bits: Bits = 15,  // a position or a momentum overflows at 2^N
   softening: NonNegative = Fraction.whole(0),  // the Plummer softening length
   gravity: NonNegative = Fraction.whole(1),  // the gravitational constant
+  nudge: Positive?,  // test for instability, by moving star 1 this far in a twin of the finest run
   final_stars: Bool,  // also print the stars at the end of the finest run
+} where leaves_room_to_grow(nudge, tolerance), "--nudge must be at most a millionth of --tolerance"
+
+fn leaves_room_to_grow(nudge: Positive?, tolerance: Fraction) -> Bool {
+  length = nudge else return true
+  not length.times(Fraction.whole(1_000_000)).exceeds(tolerance)
 }
 
 Options is cli.Cli {
@@ -31,7 +38,8 @@ Options is cli.Cli {
   dt as "--dt TIME",
   tolerance as "--tolerance LENGTH",
   softening as "--softening LENGTH",
-  gravity as "--gravity G"
+  gravity as "--gravity G",
+  nudge as "--nudge LENGTH"
 }
 
 table Exit            | code: u8 {
@@ -67,6 +75,10 @@ fn main() -> u8 {
 
   study = Study.conduct(options.plan(cluster))
   var text = report.render(study)
+  if options.nudge is some(nudge) {
+    text += "\n{report.twin_section(study, Experiment.conduct(study, nudge))}"
+  }
+
   if options.final_stars { text += "\n{report.final_stars(study)}" }
   io.with_stdout(add => add(text)) catch e {
     return complain(:output_lost, "the output is incomplete: {e}")

@@ -403,6 +403,53 @@ test "a heavy star's small velocity is shown" with scenarios {
   })
 }
 
+test "a twin that overflows leaves the question undecided" with scenarios {
+  input = "{header}1,0,0,0.2499999,0,0,0.25\n"
+  command = "- --bits 32,64 --dt 1 --steps 3 --tolerance 1 --integer-bits 0 --nudge 1e-6"
+  expected = """
+    1 star, 3 steps of 1 to t = 3, tolerance 1
+
+    bits  word  worst error  digits  result
+      32    33      1.2e-10       9  stays within tolerance
+      64    65            -       -  reference
+
+    Decimal digits that survive over time:
+    step  t  32 bits
+       0  0        9
+       1  1        9
+       2  2        9
+       3  3        9
+
+    Each run was then taken backward, which restored every starting bit.
+
+    Recommended: 32 fractional bits, with a word length of 33.
+
+    The reference against its nudged twin:
+    Undecided: a run overflows at step 3 (t = 3): position of star 1.
+
+    """
+  with_tool(() => {
+    expect run_command(command, input: input) == CommandResult { stdout: expected }
+  })
+}
+
+test "a nudge has to be positive, and at most a millionth of the tolerance" with scenarios {
+  input = "{header}3,-0.25,0,0,0,-0.5,0\n1,0.75,0,0,0,1.5,0\n"
+  too_large = "--nudge must be at most a millionth of --tolerance"
+  (options, message) = each(
+    ("--tolerance 0.001 --nudge 1.1e-9", too_large),
+    ("--tolerance 0.001 --nudge 1.00000000000000000000001e-9", too_large),
+    ("--tolerance 0 --nudge 1e-5000", too_large),
+    ("--tolerance 0.001 --nudge 0", "--nudge: must be more than 0"),
+    ("--tolerance 0.001 --nudge -1e-10", "--nudge: must be more than 0"),
+    ("--tolerance 0.001 --nudge tiny", "--nudge must be a number"),
+  )
+  with_tool(() => {
+    ran = run_command("- --bits 16,64 --dt 0.01 --steps 10 {options}", input: input)
+    expect ran.exit_code == 2 and ran.stdout == "" and ran.stderr.contains(message)
+  })
+}
+
 test "bad stars are refused" with scenarios {
   (file, input, message) = each(
     ("x", "", `"x": no such file or folder`),

@@ -2,6 +2,7 @@
 import big { power }
 import unicode
 import ./distance { Distance }
+import ./experiment { Experiment, Row }
 import ./fraction { Fraction }
 import ./run { Run, Stop }
 import ./study { Plan, Study }
@@ -140,6 +141,30 @@ fn check_run_warning(study: Study) -> Text? {
 
   bits = finer.run.word().fraction_bits.with_commas()
   "A check run at {bits} bits {event}. Add a finer precision.\n"
+}
+
+pub fn twin_section(study: Study, experiment: Experiment) -> Text {
+  findings = if experiment.twins.overflow() is some(stop) {
+    "Undecided: a run {overflow(study.plan, stop)}.\n"
+  } else {
+    twin_table(study.plan, experiment.rows)
+  }
+
+  "The reference against its nudged twin:\n{findings}"
+}
+
+fn twin_table(plan: Plan, rows: [Row]) -> Text {
+  var cells: List<List<Text>> = [["step", "t", "separation", "rounding"]]
+  for row in rows {
+    cells.push([
+      row.step.with_commas(),
+      "{plan.time_at(row.step)}",
+      "{row.separation}",
+      "{row.rounding}",
+    ])
+  }
+
+  right_aligned(cells)
 }
 
 // Lists the stars where the reference ended, to enough places to tell apart any two positions or

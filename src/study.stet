@@ -24,7 +24,7 @@ fn Plan.word(self, fraction_bits: Size) -> Word {
   Word { integer_bits: @integer_bits, fraction_bits }
 }
 
-fn Plan.start(self, bits: Size) -> Run { Run(@stars, @physics, @word(bits)) }
+pub fn Plan.start(self, bits: Size) -> Run { Run(@stars, @physics, @word(bits)) }
 
 pub fn Plan.time_at(self, step: Size) -> Fraction { @physics.dt.times(Fraction.whole(step)) }
 
