@@ -79,8 +79,6 @@ pub fn Distance.correct_places(self) -> Size? {
 
 pub Distance is Shown {
   fn text(self) -> Text {
-    if @squared.sign() == 0 { return "0" }
-
     // The root of n/d is sqrt(n d)/d, and 32 more bits make its rounding too small to show.
     root = @squared.numerator.mul(@squared.denominator).shl(64).magnitude.sqrt()
     Fraction {

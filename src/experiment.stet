@@ -1,12 +1,13 @@
 // Nudges a star, and measures how far that takes the cluster from the reference.
 import ./check_run { CheckRun }
 import ./distance { Distance }
+import ./energy { energy_change }
 import ./fraction { Fraction }
 import ./stars { Star }
 import ./study { Plan, Study }
 import ./twins { Twins }
 
-pub data Row { step: Size, separation: Distance, rounding: Distance }
+pub data Row { step: Size, separation: Distance, rounding: Distance, energy_change: Fraction }
 
 pub type Experiment {
   pub readonly span: Size,  // The step at which the twin departs, or else the last.
@@ -28,7 +29,12 @@ pub fn Experiment.conduct(study: Study, nudge: Fraction) -> Experiment {
   for step in row_steps(span) {
     twins.advance_to(step)
     if twins.overflow() is not none { break }
-    rows.push(Row { step, separation: twins.separation, rounding: twins.rounding() })
+    rows.push(Row {
+      step,
+      separation: twins.separation,
+      rounding: twins.rounding(),
+      energy_change: energy_change(twins.reference.run, plan.physics.gravity),
+    })
   }
 
   Experiment { span, twins, rows }

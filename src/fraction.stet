@@ -36,6 +36,16 @@ pub fn Fraction.plus(self, other: Fraction) -> Fraction {
   }
 }
 
+pub fn Fraction.minus(self, other: Fraction) -> Fraction { @plus(other.negated()) }
+
+pub fn Fraction.negated(self) -> Fraction {
+  Fraction { numerator: @numerator.neg(), denominator: @denominator }
+}
+
+pub fn Fraction.abs(self) -> Fraction {
+  Fraction { numerator: @numerator.abs(), denominator: @denominator }
+}
+
 pub fn Fraction.times(self, other: Fraction) -> Fraction {
   claim result.top() == @top() * other.top() and result.bottom() == @bottom() * other.bottom()
 
@@ -110,9 +120,11 @@ pub fn Fraction.to_decimal(self, places: Size) -> Text {
   "{sign}{digits[..point]}.{digits[point..]}0".without_trailing_zeros()
 }
 
-// Writes a positive number to two significant digits, as in 1.2e-7.
+// Writes a positive number to two significant digits, as in 1.2e-7, and zero as 0.
 pub fn Fraction.to_scientific(self) -> Text {
-  require @sign() > 0
+  require @sign() >= 0
+
+  if @sign() == 0 { return "0" }
 
   // The sizes of the two parts give an exponent that's never too high.
   var exponent = @numerator.decimal().size - @denominator.decimal().size - 1

@@ -86,6 +86,11 @@ spec fn Gravity.is_impulse(
     )
 }
 
+// Returns the softened distance that an impulse uses for two stars at this offset.
+pub fn Gravity.root(self, offset: Vector) -> Integer {
+  square_root(offset.length_squared().add(@softening_squared))
+}
+
 // The library's root isn't proved, so it's checked here.
 fn square_root(n: Integer) -> Integer {
   claim is_root(result.value(), n.value())

@@ -24,7 +24,7 @@ pub type Leapfrog {
   pub readonly word: Word,
   pub readonly masses: List<Fraction>,
   half_dt: Fraction,
-  gravity: Gravity,
+  pub readonly gravity: Gravity,
 }
 
 pub fn Leapfrog.new(word: Word, physics: Physics, take masses: List<Fraction>) -> Leapfrog {

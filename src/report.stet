@@ -154,13 +154,14 @@ pub fn twin_section(study: Study, experiment: Experiment) -> Text {
 }
 
 fn twin_table(plan: Plan, rows: [Row]) -> Text {
-  var cells: List<List<Text>> = [["step", "t", "separation", "rounding"]]
+  var cells: List<List<Text>> = [["step", "t", "separation", "rounding", "energy change"]]
   for row in rows {
     cells.push([
       row.step.with_commas(),
       "{plan.time_at(row.step)}",
       "{row.separation}",
       "{row.rounding}",
+      row.energy_change.to_scientific(),
     ])
   }
 
