@@ -59,6 +59,15 @@ pub fn Distance.max(self, other: Distance) -> Distance {
   if other.squared.exceeds(@squared) { other } else { self }
 }
 
+// Returns the largest n for which this is at least 2^n times `smaller`.
+pub fn Distance.doublings_from(self, smaller: Distance) -> Size {
+  require smaller.squared.sign() > 0, not smaller.squared.exceeds(@squared)
+
+  var doublings: Size = 0
+  while not smaller.squared.shifted(2 * (doublings + 1)).exceeds(@squared) { doublings += 1 }
+  doublings
+}
+
 // Returns how many decimal places are still right in a number that's off by this much, or none if
 // they all are. A place is right if the error is at most half a unit in it.
 pub fn Distance.correct_places(self) -> Size? {

@@ -7,6 +7,10 @@ const header = "mass,x,y,z,vx,vy,vz\n"
 // fractional bit, 1/4 with two, and exact with four.
 const lone_star = "mass,x,y,z,vx,vy,vz\n1,0,0,0,0.1875,0,0\n"
 
+// Three equal stars that circle in a triangle are unstable.
+const triangle =
+  "{header}1,1,0,0,0,0.76,0\n1,-0.5,0.866,0,-0.658,-0.38,0\n1,-0.5,-0.866,0,0.658,-0.38,0\n"
+
 fn with_tool(scene: fn()) {
   scenarios.run(main, autostart: false, files: [("lone.csv", lone_star)], scene)
 }
@@ -447,6 +451,239 @@ test "a nudge has to be positive, and at most a millionth of the tolerance" with
   with_tool(() => {
     ran = run_command("- --bits 16,64 --dt 0.01 --steps 10 {options}", input: input)
     expect ran.exit_code == 2 and ran.stdout == "" and ran.stderr.contains(message)
+  })
+}
+
+test "a twin that keeps doubling its separation is unstable" with scenarios {
+  command =
+    "- --bits 16,48,64 --dt 0.02 --steps 1003 --tolerance 0.01 --softening 0.1 --nudge 1e-10"
+  expected = """
+    3 stars, 1,003 steps of 0.02 to t = 20.06, tolerance 0.01
+
+    bits  word  worst error  digits  result
+      16    32        2.1e0       0  departs at step 523 (t = 10.46)
+      48    64       2.1e-9       8  stays within tolerance
+      64    80            -       -  reference
+
+    Decimal digits that survive over time:
+     step      t  16 bits  48 bits
+        0      0        5       15
+      101   2.02        3       12
+      202   4.04        3       12
+      303   6.06        2       11
+      404   8.08        2       11
+      505   10.1        1       11
+      606  12.12        1       10
+      707  14.14        1       10
+      808  16.16        0        9
+      909  18.18        0        9
+    1,003  20.06        0        8
+
+    Each run was then taken backward, which restored every starting bit.
+
+    Recommended: 48 fractional bits, with a word length of 64.
+
+    The reference against its nudged twin:
+     step      t  separation  rounding  energy change
+        0      0     1.0e-10   2.5e-20              0
+      100      2     1.0e-10   1.5e-18         9.0e-8
+      200      4     2.1e-10   3.4e-18         1.9e-7
+      300      6     3.6e-10   7.0e-18         1.1e-7
+      401   8.02     7.2e-10   2.0e-17         1.3e-9
+      501  10.02      1.8e-9   5.5e-17         6.0e-8
+      601  12.02      5.1e-9   1.6e-16         1.1e-7
+      702  14.04      1.6e-8   4.9e-16         2.9e-7
+      802  16.04      6.5e-8   1.9e-15         1.8e-5
+      902  18.04      1.2e-7   3.3e-15         1.4e-6
+    1,003  20.06      9.0e-7   2.4e-14         7.2e-5
+    Unstable: 13 doublings from t = 2 to t = 20.06.
+
+    """
+  with_tool(() => {
+    expect run_command(command, input: triangle) == CommandResult { stdout: expected }
+  })
+}
+
+test "a binary shows no sign of instability" with scenarios {
+  input = "{header}3,-0.25,0,0,0,-0.5,0\n1,0.75,0,0,0,1.5,0\n"
+  command = "- --bits 16,32,64 --dt 0.01 --steps 2000 --tolerance 0.001 --nudge 1e-10"
+  expected = """
+    2 stars, 2,000 steps of 0.01 to t = 20, tolerance 0.001
+
+    bits  word  worst error  digits  result
+      16    32       2.0e-2       1  departs at step 169 (t = 1.69)
+      32    48       7.7e-8       6  stays within tolerance
+      64    80            -       -  reference
+
+    Decimal digits that survive over time:
+     step   t  16 bits  32 bits
+        0   0      all      all
+      200   2        2        7
+      400   4        2        7
+      600   6        2        7
+      800   8        1        7
+    1,000  10        1        7
+    1,200  12        1        7
+    1,400  14        1        7
+    1,600  16        1        6
+    1,800  18        1        6
+    2,000  20        1        6
+
+    Each run was then taken backward, which restored every starting bit.
+
+    Recommended: 32 fractional bits, with a word length of 48.
+
+    The reference against its nudged twin:
+     step   t  separation  rounding  energy change
+        0   0     1.0e-10   1.8e-20              0
+      200   2     3.8e-10   4.2e-18         2.8e-9
+      400   4     5.0e-10   1.4e-17         1.9e-9
+      600   6     8.1e-10   2.2e-17        2.6e-10
+      800   8      1.1e-9   4.0e-17         3.3e-9
+    1,000  10      1.2e-9   5.9e-17        9.9e-10
+    1,200  12      1.6e-9   7.6e-17        9.6e-10
+    1,400  14      1.9e-9   1.1e-16         3.3e-9
+    1,600  16      2.0e-9   1.4e-16        2.8e-10
+    1,800  18      2.4e-9   1.6e-16         1.9e-9
+    2,000  20      2.6e-9   1.9e-16         2.8e-9
+    No sign of instability: 2 doublings from t = 2 to t = 20.
+
+    """
+  with_tool(() => {
+    expect run_command(command, input: input) == CommandResult { stdout: expected }
+  })
+}
+
+test "a short span has a row for each step" with scenarios {
+  input = "{header}2,0.1,0,0,0,0,0\n"
+  command = "- --bits 8,32 --dt 0.5 --steps 3 --tolerance 1 --nudge 1e-6"
+  expected = """
+    1 star, 3 steps of 0.5 to t = 1.5, tolerance 1
+
+    bits  word  worst error  digits  result
+       8    24       1.6e-3       2  stays within tolerance
+      32    48            -       -  reference
+
+    Decimal digits that survive over time:
+    step    t  8 bits
+       0    0       2
+       1  0.5       2
+       2    1       2
+       3  1.5       2
+
+    Each run was then taken backward, which restored every starting bit.
+
+    Recommended: 8 fractional bits, with a word length of 24.
+
+    The reference against its nudged twin:
+    step    t  separation  rounding  energy change
+       0    0      1.0e-6   1.3e-10              0
+       1  0.5      1.0e-6   1.3e-10              0
+       2    1      1.0e-6   1.3e-10              0
+       3  1.5      1.0e-6   1.3e-10              0
+    No sign of instability: 0 doublings from t = 0 to t = 1.5.
+
+    """
+  with_tool(() => {
+    expect run_command(command, input: input) == CommandResult { stdout: expected }
+  })
+}
+
+test "rounding that's close to the separation leaves the question undecided" with scenarios {
+  command = "- --bits 16,32 --dt 0.02 --steps 1200 --tolerance 0.01 --softening 0.1 --nudge 1e-8"
+  expected = """
+    3 stars, 1,200 steps of 0.02 to t = 24, tolerance 0.01
+
+    bits  word  worst error  digits  result
+      16    32        2.8e0       0  departs at step 523 (t = 10.46)
+      32    48            -       -  reference
+
+    Decimal digits that survive over time:
+     step     t  16 bits
+        0     0        5
+      120   2.4        3
+      240   4.8        3
+      360   7.2        2
+      480   9.6        1
+      600    12        1
+      720  14.4        0
+      840  16.8        0
+      960  19.2        0
+    1,080  21.6        0
+    1,200    24        0
+
+    Each run was then taken backward, which restored every starting bit.
+
+    Recommended: 32 fractional bits, with a word length of 48.
+    That's the reference itself, which nothing has checked. Add a finer precision.
+
+    The reference against its nudged twin:
+     step     t  separation  rounding  energy change
+        0     0      1.0e-8   1.2e-10              0
+      120   2.4      1.3e-8    8.9e-9         1.2e-7
+      240   4.8      2.8e-8    2.7e-8         1.8e-7
+      360   7.2      4.9e-8    6.3e-8         3.2e-8
+      480   9.6      1.5e-7    1.6e-7         3.6e-8
+      600    12      4.8e-7    5.1e-7         1.2e-7
+      720  14.4      1.9e-6    1.9e-6         5.0e-7
+      840  16.8      1.1e-5    1.2e-5         1.0e-5
+      960  19.2      4.2e-5    5.7e-5         4.9e-6
+    1,080  21.6      1.7e-4    2.2e-4         1.6e-6
+    1,200    24      2.4e-4    3.0e-4         3.6e-6
+    Undecided: rounding is too close to the separation. Add a finer precision.
+
+    """
+  with_tool(() => {
+    expect run_command(command, input: triangle) == CommandResult { stdout: expected }
+  })
+}
+
+test "a step that wrecks the energy leaves the question undecided" with scenarios {
+  input = "{header}3,1,3,0,0,0,0\n4,-2,-1,0,0,0,0\n5,1,-1,0,0,0,0\n"
+  command = "- --bits 48,96 --dt 0.001 --steps 3000 --tolerance 0.001 --nudge 1e-12"
+  expected = """
+    3 stars, 3,000 steps of 0.001 to t = 3, tolerance 0.001
+
+    bits  word  worst error  digits  result
+      48    64       3.4e-7       6  stays within tolerance
+      96   112            -       -  reference
+
+    Decimal digits that survive over time:
+     step    t  48 bits
+        0    0      all
+      300  0.3       12
+      600  0.6       12
+      900  0.9       12
+    1,200  1.2       12
+    1,500  1.5       12
+    1,800  1.8       12
+    2,100  2.1        7
+    2,400  2.4        6
+    2,700  2.7        6
+    3,000    3        6
+
+    Each run was then taken backward, which restored every starting bit.
+
+    Recommended: 48 fractional bits, with a word length of 64.
+
+    The reference against its nudged twin:
+     step    t  separation  rounding  energy change
+        0    0     1.0e-12   7.3e-30              0
+      300  0.3     1.0e-12   2.3e-28         1.8e-9
+      600  0.6     1.0e-12   2.9e-28         8.6e-9
+      900  0.9     1.0e-12   5.6e-28         2.6e-8
+    1,200  1.2     1.0e-12   6.7e-28         8.0e-8
+    1,500  1.5     1.0e-12   6.9e-28         3.8e-7
+    1,800  1.8     1.0e-12   9.4e-28         2.3e-5
+    2,100  2.1      3.9e-8   4.2e-22          1.4e1
+    2,400  2.4      1.0e-7   1.1e-21          1.4e1
+    2,700  2.7      1.9e-7   2.1e-21          1.4e1
+    3,000    3      2.8e-7   3.0e-21          1.4e1
+    Undecided: the energy changes too much. Try a shorter --dt.
+
+    """
+  with_tool(() => {
+    expect run_command(command, input: input) == CommandResult { stdout: expected }
   })
 }
 

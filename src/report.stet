@@ -7,6 +7,7 @@ import ./fraction { Fraction }
 import ./run { Run, Stop }
 import ./study { Plan, Study }
 import ./trial { Trial }
+import ./verdict { Growth, Verdict }
 
 pub fn render(study: Study) -> Text {
   // The report says that the runs were taken backward, so they have to be.
@@ -147,7 +148,7 @@ pub fn twin_section(study: Study, experiment: Experiment) -> Text {
   findings = if experiment.twins.overflow() is some(stop) {
     "Undecided: a run {overflow(study.plan, stop)}.\n"
   } else {
-    twin_table(study.plan, experiment.rows)
+    twin_table(study.plan, experiment.rows) + conclusion(study, Verdict.of(experiment.rows))
   }
 
   "The reference against its nudged twin:\n{findings}"
@@ -166,6 +167,21 @@ fn twin_table(plan: Plan, rows: [Row]) -> Text {
   }
 
   right_aligned(cells)
+}
+
+fn conclusion(study: Study, verdict: Verdict) -> Text {
+  match verdict {
+    :rounding_too_close =>
+      "Undecided: rounding is too close to the separation. Add a finer precision.\n"
+    :energy_changed => "Undecided: the energy changes too much. Try a shorter --dt.\n"
+    :unstable(growth) => "Unstable: {doublings(study.plan, growth)}.\n"
+    :no_sign(growth) => "No sign of instability: {doublings(study.plan, growth)}.\n"
+  }
+}
+
+fn doublings(plan: Plan, growth: Growth) -> Text {
+  count = growth.doublings.with_noun("doubling", "doublings")
+  "{count} from t = {plan.time_at(growth.from)} to t = {plan.time_at(growth.to)}"
 }
 
 // Lists the stars where the reference ended, to enough places to tell apart any two positions or
