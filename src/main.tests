@@ -687,6 +687,64 @@ test "a step that wrecks the energy leaves the question undecided" with scenario
   })
 }
 
+test "an unstable cluster that only the reference follows gets an estimate of its bits"
+    with scenarios {
+  command = "- --bits 16,24,64 --dt 0.02 --steps 2000 --tolerance 0.01 --softening 0.1 --nudge 1e-8 --final-stars"
+  expected = """
+    3 stars, 2,000 steps of 0.02 to t = 40, tolerance 0.01
+
+    bits  word  worst error  digits  result
+      16    32        5.0e0       0  departs at step 523 (t = 10.46)
+      24    40        3.6e0       0  departs at step 930 (t = 18.6)
+      64    80            -       -  reference
+
+    Decimal digits that survive over time:
+     step   t  16 bits  24 bits
+        0   0        5        8
+      200   4        3        5
+      400   8        2        4
+      600  12        1        3
+      800  16        0        2
+    1,000  20        0        1
+    1,200  24        0        0
+    1,400  28        0        0
+    1,600  32        0        0
+    1,800  36        0        0
+    2,000  40        0        0
+
+    Each run was then taken backward, which restored every starting bit.
+
+    Recommended: 64 fractional bits, with a word length of 80.
+    That's the reference itself, which nothing has checked. Add a finer precision.
+
+    The reference against its nudged twin:
+     step      t  separation  rounding  energy change
+        0      0      1.0e-8   2.8e-20              0
+      150      3      1.5e-8   1.0e-18         1.6e-7
+      301   6.02      3.7e-8   3.0e-18         1.1e-7
+      452   9.04      1.2e-7   1.3e-17         1.1e-8
+      603  12.06      5.2e-7   6.3e-17         1.1e-7
+      754  15.08      2.7e-6   3.3e-16         2.9e-6
+      904  18.08      1.2e-5   3.4e-15         1.4e-6
+    1,055   21.1      1.2e-4   2.8e-14         5.8e-6
+    1,206  24.12      1.9e-4   4.2e-14         3.4e-6
+    1,357  27.14      2.1e-3   4.8e-13         1.9e-5
+    1,508  30.16      1.0e-2   2.3e-12         1.8e-6
+    Unstable: 19 doublings from t = 3 to t = 30.16.
+    The whole run may need about 39 fractional bits.
+
+    The reference's stars at step 2,000 (t = 40):
+    star                          x                          y  z                         vx                         vy  vz
+       1   2.8506071927662633627839  -1.4614250603476017075638  0   0.1395830386766762297966   0.3750784195626854408126   0
+       2  -1.3168583583938376474465   0.7681755954897770062887  0   0.2605059841152384056818   1.6318898132920028651955   0
+       3  -1.5337488343724257194032   0.6932494648578246972635  0  -0.4000890227919146354785  -2.0069682328546883060081   0
+
+    """
+  with_tool(() => {
+    expect run_command(command, input: triangle) == CommandResult { stdout: expected }
+  })
+}
+
 test "bad stars are refused" with scenarios {
   (file, input, message) = each(
     ("x", "", `"x": no such file or folder`),

@@ -174,7 +174,7 @@ fn conclusion(study: Study, verdict: Verdict) -> Text {
     :rounding_too_close =>
       "Undecided: rounding is too close to the separation. Add a finer precision.\n"
     :energy_changed => "Undecided: the energy changes too much. Try a shorter --dt.\n"
-    :unstable(growth) => "Unstable: {doublings(study.plan, growth)}.\n"
+    :unstable(growth) => "Unstable: {doublings(study.plan, growth)}.\n{estimate(study, growth)}"
     :no_sign(growth) => "No sign of instability: {doublings(study.plan, growth)}.\n"
   }
 }
@@ -182,6 +182,11 @@ fn conclusion(study: Study, verdict: Verdict) -> Text {
 fn doublings(plan: Plan, growth: Growth) -> Text {
   count = growth.doublings.with_noun("doubling", "doublings")
   "{count} from t = {plan.time_at(growth.from)} to t = {plan.time_at(growth.to)}"
+}
+
+fn estimate(study: Study, growth: Growth) -> Text {
+  bits = growth.bits_needed(study) else return ""
+  "The whole run may need about {bits.with_noun("fractional bit", "fractional bits")}.\n"
 }
 
 // Lists the stars where the reference ended, to enough places to tell apart any two positions or

@@ -1,6 +1,7 @@
 // What the rows of an experiment say about the cluster.
 import ./experiment { Row }
 import ./fraction { Fraction }
+import ./study { Study }
 
 // How often the separation doubled between two steps.
 pub data Growth { doublings: Size, from: Size, to: Size }
@@ -28,4 +29,13 @@ fn is_rounding_too_close(row: Row) -> Bool {
 
 fn has_energy_changed(row: Row) -> Bool {
   row.energy_change.exceeds(Fraction.whole(1).over(Fraction.whole(100)))
+}
+
+// If only the reference was good enough, this estimates the fractional bits that would have kept
+// the next finest precision from departing: one for each doubling that was still to come.
+pub fn Growth.bits_needed(self, study: Study) -> Int? {
+  if (try study.recommended()).word() != study.reference.word() { return none }
+  next_finest = study.trials[study.trials.size - 1]
+  steps_left = study.plan.steps - (try next_finest.departure)
+  next_finest.run.word().fraction_bits + 1 + @doublings * steps_left / (@to - @from)
 }

@@ -1,5 +1,7 @@
 import ./distance { Distance }
-import ./helpers { number }
+import ./helpers { cluster, number, physics }
+import ./precisions { Precisions }
+import ./study { Plan }
 
 fn length(text: Str) -> Distance { Distance { squared: number(text).times(number(text)) } }
 
@@ -35,4 +37,25 @@ test "any row can leave it undecided, by exact values, and rounding comes before
 
 test "a nudge that's rounded away leaves it undecided, even with no rounding to show" {
   expect Verdict.of([row_at(0, "0")]) == :rounding_too_close
+}
+
+test "bits are only estimated if the reference is recommended, and the next finest departed" {
+  // Two bits round the speed to 1/4, and so overflow at step 16.
+  (steps, tolerance, bits) = each(
+    (15, "0.5", some(2 + 1 + 13)),  // They depart at step 5.
+    (19, "0.5", some(2 + 1 + 18)),  // They depart, and then overflow.
+    (19, "100", none),              // They only overflow.
+    (4, "0.5", none),               // They're recommended.
+    (30, "0.5", none),              // The reference overflows too.
+  )
+  study = Study.conduct(Plan {
+    stars: cluster(["1, 0,0,0, 0.1875,0,0"]),
+    physics: physics(dt: "2"),
+    steps,
+    tolerance: number(tolerance),
+    integer_bits: 3,
+    precisions: Precisions { bits: [0, 2, 8] },
+  })
+
+  expect Growth { doublings: 12, from: 1, to: 10 }.bits_needed(study) == bits
 }
