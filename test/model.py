@@ -4,6 +4,7 @@
 The model works on exact fractions in the user's units, and finds each star's impulses separately.
 It writes a report of its own, and the program's has to match it word for word.
 """
+import functools
 import itertools
 import math
 import os
@@ -38,6 +39,17 @@ OUTCOMES = [
     "A check run .* overflows .*position",
     "A check run .* overflows .*momentum",
     "A check run .* overflows .*collide",
+    "a run overflows at step 0",
+    "a run overflows at step [1-9].*position",
+    "a run overflows at step [1-9].*momentum",
+    "a run overflows .*collide",
+    "rounding is too close",
+    "the energy changes too much",
+    "Unstable: 10 doublings",
+    "No sign of instability: 0 doublings",
+    "No sign of instability: 1 doubling ",
+    "No sign of instability: 9 doublings",
+    "The whole run may need",
 ]
 
 
@@ -46,6 +58,14 @@ class Overflow(Exception):
 
 
 def simulate(stars, options, bits, steps):
+    """A case is tried with and without a nudge, so its runs are kept."""
+    settings = tuple(item for item in options.items() if item[0] != "nudge")
+    return simulate_once(tuple(map(tuple, stars)), settings, bits, steps)
+
+
+@functools.lru_cache
+def simulate_once(stars, settings, bits, steps):
+    options = dict(settings)
     unit = Fraction(1, 2**bits)
     dt, gravity = Fraction(options["dt"]), Fraction(options["gravity"])
     softening_squared = math.ceil((Fraction(options["softening"]) / unit) ** 2) * unit**2
@@ -102,6 +122,7 @@ def squared_errors(run, reference):
     ]
 
 
+@functools.cache
 def digits(error_squared):
     if error_squared == 0:
         return "all"
@@ -167,10 +188,12 @@ def precision_table(trials, reference, options):
 
 
 def digits_over_time(trials, reference, options):
+    errors = {run.bits: squared_errors(run, reference) for run in trials}
+
     def cell(run, step):
         if run.cause and run.overflow_step <= step:
             return "-"
-        return digits(max(squared_errors(run, reference)[:step + 1]))
+        return digits(max(errors[run.bits][:step + 1]))
 
     yield "Decimal digits that survive over time:"
     yield "step t " + " ".join(counted(run.bits, "bit") for run in trials)
@@ -192,6 +215,13 @@ def check_run_warning(stars, best, reference, options):
     return f"A check run at {finer.bits:,} bits {event}. Add a finer precision."
 
 
+def recommended(trials, reference, options):
+    if reference.cause:
+        return None
+    good = [run for run in trials if not run.cause and departure(run, reference, options) is None]
+    return min(good + [reference], key=lambda run: word_length(run, options))
+
+
 def recommendation(stars, trials, reference, options):
     if reference.cause:
         collided = "collide" in reference.cause
@@ -199,8 +229,7 @@ def recommendation(stars, trials, reference, options):
         yield f"Nothing is recommended, because the reference overflows. Try {remedy}."
         return
 
-    good = [run for run in trials if not run.cause and departure(run, reference, options) is None]
-    best = min(good + [reference], key=lambda run: word_length(run, options))
+    best = recommended(trials, reference, options)
     bits = counted(best.bits, "fractional bit")
     yield f"Recommended: {bits}, with a word length of {word_length(best, options)}."
 
@@ -214,6 +243,80 @@ def recommendation(stars, trials, reference, options):
         yield warning
     elif 3 * lost**2 > Fraction(options["tolerance"]) ** 2:
         yield "The reference's own rounding might exceed the tolerance. Add a finer precision."
+
+
+def energies(stars, options, bits, positions, momenta):
+    """Returns K and U."""
+    kinetic = sum(p**2 / (2 * star[0]) for star, momentum in zip(stars, momenta) for p in momentum)
+    potential = 0
+    softening_squared = math.ceil(Fraction(options["softening"]) ** 2 * 4**bits)
+    for (star, here), (other, there) in itertools.combinations(zip(stars, positions), 2):
+        squared = sum((a - b) ** 2 for a, b in zip(here, there)) * 4**bits + softening_squared
+        if root := Fraction(math.isqrt(int(squared)), 2**bits):
+            potential += Fraction(options["gravity"]) * star[0] * other[0] / root
+    return kinetic, potential
+
+
+def energy_change(stars, options, run, step):
+    (k0, u0), (k, u) = (energies(stars, options, run.bits, *run.history[at]) for at in (0, step))
+    change = abs((k - u) - (k0 - u0))
+    return change and change / (k0 + u0)
+
+
+def two_digits(number):
+    rounded = Context(prec=2).divide(number.numerator, number.denominator)
+    return f"{rounded:.1e}".replace("+", "") if number else "0"
+
+
+def twin_section(stars, trials, reference, options):
+    steps, nudged = options["steps"], [list(star) for star in stars]
+    for column, sevenths in (1, 2), (2, 3), (3, 6):
+        nudged[0][column] += Fraction(options["nudge"]) * sevenths / 7
+    twin = simulate(nudged, options, reference.bits, steps)
+    copies = [simulate(start, options, reference.bits + 64, steps) for start in (stars, nudged)]
+    if (n := departure(twin, reference, options)) is None:
+        n = steps
+
+    yield "The reference against its nudged twin:"
+    stopped = [run for run in [reference, twin, *copies] if run.cause and run.overflow_step <= n]
+    if stopped:
+        earliest = min(stopped, key=lambda run: run.overflow_step)
+        yield f"Undecided: a run {overflow(earliest, options)}."
+        return
+
+    # Separations and roundings are squared.
+    separation = list(itertools.accumulate(squared_errors(twin, reference), max))
+    errors = map(max, squared_errors(reference, copies[0]), squared_errors(twin, copies[1]))
+    rounding = list(itertools.accumulate(errors, max))
+    rows = sorted({k * n // 10 for k in range(11)})
+    energy = {step: energy_change(stars, options, reference, step) for step in rows}
+    yield "step t separation rounding energy change"
+    for step in rows:
+        distances = f"{two_digit_root(separation[step])} {two_digit_root(rounding[step])}"
+        yield f"{step:,} {time_at(step, options)} {distances} {two_digits(energy[step])}"
+
+    if any(rounding[step] >= separation[step] / 10**2 for step in rows):
+        yield "Undecided: rounding is too close to the separation. Add a finer precision."
+    elif max(energy.values()) > Fraction("0.01"):
+        yield "Undecided: the energy changes too much. Try a shorter --dt."
+    else:
+        yield from verdict(separation, n, trials, reference, options)
+
+
+def verdict(separation, n, trials, reference, options):
+    a = n // 10
+    doublings = max(d for d in range(500) if separation[n] >= (2**d) ** 2 * separation[a])
+    times = f"from t = {time_at(a, options)} to t = {time_at(n, options)}"
+    if doublings < 10:
+        yield f"No sign of instability: {counted(doublings, 'doubling')} {times}."
+        return
+
+    yield f"Unstable: {doublings} doublings {times}."
+    departed = departure(trials[-1], reference, options)
+    if recommended(trials, reference, options) is reference and departed is not None:
+        to_come = Fraction(doublings * (options["steps"] - departed), n - a)
+        bits = math.floor(trials[-1].bits + 1 + to_come)
+        yield f"The whole run may need about {counted(bits, 'fractional bit')}."
 
 
 def model_report(stars, trials, reference, options):
@@ -231,6 +334,7 @@ def model_report(stars, trials, reference, options):
         "",
         *recommendation(stars, trials, reference, options),
         "",
+        *([*twin_section(stars, trials, reference, options), ""] if "nudge" in options else []),
         f"The reference's stars {at_step(len(reference.history) - 1, options)}:",
         "star x y z vx vy vz",
     ]
@@ -316,8 +420,34 @@ def faint_case(rng):
     return rows, sorted(rng.sample(range(4), rng.randint(2, 3))), options
 
 
+def unstable_case(rng):
+    """A triangle of stars breaks up, and a light star falls away from the middle of a binary."""
+    rows, dt = rng.choice([
+        ("1,1,0,0,0,0.76,0 1,-0.5,0.866,0,-0.658,-0.38,0 1,-0.5,-0.866,0,0.658,-0.38,0", "0.3"),
+        ("1e-3,0,0,0,0,0,0 1,1,0,0,0,0.5,0 1,-1,1e-9,0,0,-0.5,0", "0.2"),
+    ])
+    precisions = sorted(rng.sample([8, 24, 40, 64, 90], 3))
+    options = {
+        "dt": dt,
+        "steps": rng.randint(20, 110),
+        "tolerance": rng.choice(["1e-9", "1e-5", "0.1"]),
+        "integer-bits": rng.choice([1, 15]),
+        "softening": rng.choice(["0", "0.1"]),
+        "gravity": "1",
+    }
+    return [row.split(",") for row in rows.split()], precisions, options
+
+
 def try_case(make_case, rng):
+    """Tries a case as it's made, and then with a nudge, if its tolerance allows one."""
     rows, precisions, options = make_case(rng)
+    outcomes = try_command(rows, precisions, options, rng)
+    if nudge := Decimal(options["tolerance"]) * Decimal(rng.choice(["1e-6", "7e-8", "3e-13"])):
+        outcomes += try_command(rows, precisions, {**options, "nudge": nudge}, rng)
+    return set(outcomes)
+
+
+def try_command(rows, precisions, options, rng):
     given = precisions + rng.sample(precisions, rng.randint(0, 1))
     rng.shuffle(given)
     command = [os.environ["PROGRAM"], "-", "--final-stars", "--bits", ",".join(map(str, given))]
@@ -335,5 +465,7 @@ seen = Counter()
 for seed in range(300):
     for make_case in (scattered_case, lined_up_case, faint_case):
         seen.update(try_case(make_case, random.Random(seed)))
+for seed in range(60):
+    seen.update(try_case(unstable_case, random.Random(seed)))
 assert len(seen) == len(OUTCOMES), f"these never came up: {set(OUTCOMES) - set(seen)}"
 print(seen)
