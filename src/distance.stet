@@ -56,7 +56,7 @@ pub fn Distance.exceeds(self, limit: Fraction) -> Bool {
 }
 
 pub fn Distance.max(self, other: Distance) -> Distance {
-  if other.squared.exceeds(@squared) { other } else { self }
+  Distance { squared: @squared.max(other.squared) }
 }
 
 // Returns the largest n for which this is at least 2^n times `smaller`.

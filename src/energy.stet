@@ -1,22 +1,55 @@
 // How much a run's energy has changed since its start.
+import ./bounds { Bounds }
 import ./fraction { Fraction }
 import ./leapfrog { Leapfrog, State }
 import ./run { Run }
 
+const first_try_bits = 128
+
+pub fn is_too_much(change: Fraction) -> Bool {
+  change.exceeds(Fraction.whole(1).over(Fraction.whole(100)))
+}
+
 // Returns the size of the change in K - U, over K + U at the start. `constant` is G.
+//
+// The exact fraction has every pair's root in its denominator, and takes minutes for 200 stars. So
+// this returns a bound just above it, which has the same two digits and is too much only if it is.
 pub fn energy_change(run: Run, constant: Fraction) -> Fraction {
-  var change = Fraction.whole(0), scale = Fraction.whole(0)
+  var bits: Size = first_try_bits
+  loop {
+    if enclose_change(run, constant, bits) is some(change) and is_settled(change) {
+      return change.high
+    }
+
+    // With enough bits nothing is rounded, which settles even a tie.
+    bits *= 2
+  }
+}
+
+fn is_settled(change: Bounds) -> Bool {
+  is_too_much(change.low) == is_too_much(change.high)
+    and change.low.to_scientific() == change.high.to_scientific()
+}
+
+// Returns none if there are too few bits to tell K + U from 0.
+fn enclose_change(run: Run, constant: Fraction, bits: Size) -> Bounds? {
+  var change = Bounds.zero(), scale = Bounds.zero()
   for star in 0..run.leapfrog.masses.size {
-    for other in 0..=star {
+    for other in 0..star + 1 {
       before = term(run.leapfrog, constant, run.start, star, other)
       after = term(run.leapfrog, constant, run.state, star, other)
-      change = change.plus(after.minus(before))
-      scale = scale.plus(before.abs())
+
+      // Subtracting before any rounding leaves exactly 0 if nothing has changed.
+      change = change.plus(after.minus(before), bits)
+      scale = scale.plus(before.abs(), bits)
     }
   }
 
-  // Stars that start with no K or U can't take a step that changes anything.
-  if change.sign() == 0 { change } else { change.abs().over(scale) }
+  size = change.abs()
+  if size.high.sign() == 0 { return Bounds.zero() }
+  if scale.high.sign() == 0 { panic("stars with no K or U either stay still or collide") }
+  if scale.low.sign() == 0 { return none }
+  size.over(scale)
 }
 
 // K - U has a term for each pair of stars, and one for each star with itself, which is its p² / 2m.

@@ -1,4 +1,5 @@
-import ./helpers { cluster, number, physics }
+import ./helpers { SmallCluster, cluster, number, physics, small_cluster }
+import ./leapfrog { Physics }
 import ./word { Word }
 
 fn after_a_step(rows: [Str], dt: Str, softening: Str = "0") -> Run {
@@ -24,4 +25,54 @@ test "a zero root adds nothing, and no change in no energy is 0" {
   run = after_a_step(["1, 1,1,1, 0,0,0", "1, 1,1,1, 0,0,0"], dt: "1")
   expect term(run.leapfrog, number("1"), run.start, 1, 0).sign() == 0
   expect "{energy_change(run, number("1"))}" == "0"
+}
+
+fn plain_change(run: Run, constant: Fraction) -> Fraction {
+  var change = Fraction.whole(0), scale = Fraction.whole(0)
+  for star in 0..run.leapfrog.masses.size {
+    for other in 0..=star {
+      before = term(run.leapfrog, constant, run.start, star, other)
+      change = change.plus(term(run.leapfrog, constant, run.state, star, other)).minus(before)
+      scale = scale.plus(before.abs())
+    }
+  }
+
+  if change.sign() == 0 { change } else { change.abs().over(scale) }
+}
+
+test "bounds enclose the plain sum at any bits, and meet at enough" (
+  stars: SmallCluster,
+  bits: u8,
+) {
+  laws = physics(dt: "0.3", softening: "0.1")
+  var run = Run(small_cluster(stars), laws, Word { integer_bits: 15, fraction_bits: 70 })
+  run.advance()
+  exact = plain_change(run, laws.gravity)
+  if enclose_change(run, laws.gravity, Int(bits)) is some(loose) {
+    expect not loose.low.exceeds(exact) and not exact.exceeds(loose.high)
+  }
+
+  expect enclose_change(run, laws.gravity, 10_000) is some(tight)
+    and not tight.high.exceeds(tight.low)
+  expect energy_change(run, laws.gravity).to_scientific() == exact.to_scientific()
+}
+
+test "energies that are too faint for the first try get more bits" {
+  laws = Physics { ..physics(dt: "1"), gravity: number("1e200") }
+  stars = cluster(["2e-200, -1,0,0, 0,0,0", "2e-200, 1,0,0, 0,0,0"])
+  var run = Run(stars, laws, Word { integer_bits: 15, fraction_bits: 800 })
+  run.advance()
+  expect enclose_change(run, laws.gravity, first_try_bits) is none
+  expect energy_change(run, laws.gravity).to_scientific() == "8.3e-2"
+}
+
+test "bounds aren't settled if they straddle the limit, or a change of digit" {
+  (low, high, expected) = each(
+    ("0.00999", "0.01", true),
+    ("0.01", "0.01001", false),
+    ("0.1249", "0.125", true),
+    ("0.125", "0.1251", false),
+    ("0", "1e-99", false),
+  )
+  expect is_settled(Bounds { low: number(low), high: number(high) }) == expected
 }

@@ -29,6 +29,10 @@ pub spec fn Fraction.is_above(self, other: Fraction) -> Bool {
   @top() * other.bottom() > other.top() * @bottom()
 }
 
+pub fn Fraction.max(self, other: Fraction) -> Fraction {
+  if other.exceeds(self) { other } else { self }
+}
+
 pub fn Fraction.plus(self, other: Fraction) -> Fraction {
   Fraction {
     numerator: @numerator.mul(other.denominator).add(other.numerator.mul(@denominator)),

@@ -1,4 +1,5 @@
 // What the rows of an experiment say about the cluster.
+import ./energy
 import ./experiment { Row }
 import ./fraction { Fraction }
 import ./study { Study }
@@ -12,7 +13,7 @@ const unstable_doublings = 10
 
 pub fn Verdict.of(rows: [Row]) -> Verdict {
   if rows.any(row => is_rounding_too_close(row)) { return :rounding_too_close }
-  if rows.any(row => has_energy_changed(row)) { return :energy_changed }
+  if rows.any(row => energy.is_too_much(row.energy_change)) { return :energy_changed }
 
   last = rows[rows.size - 1]
   early = rows.first_where(row => row.step == last.step / 10)
@@ -25,10 +26,6 @@ pub fn Verdict.of(rows: [Row]) -> Verdict {
 // A tenth of a distance has a hundredth of its square.
 fn is_rounding_too_close(row: Row) -> Bool {
   not row.separation.squared.exceeds(row.rounding.squared.times(Fraction.whole(100)))
-}
-
-fn has_energy_changed(row: Row) -> Bool {
-  row.energy_change.exceeds(Fraction.whole(1).over(Fraction.whole(100)))
 }
 
 // If only the reference was good enough, this estimates the fractional bits that would have kept

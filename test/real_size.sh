@@ -29,6 +29,26 @@ printf 'mass,x,y,z,vx,vy,vz\n1e5000,0,0,0,0,0,0\n1e-5000,1e5000,0,0,0,-1e5000,0\
   --tolerance 1e-5000 --final-stars > out
 expect_text 'restored every starting bit'
 
+# With a nudge, each pair of these scattered stars adds a different fraction to the energy.
+awk 'BEGIN {
+  print "mass,x,y,z,vx,vy,vz"
+  for (n = 0; n < 300; n++) printf "0.003,%.4f,%.4f,%.4f,0,0,0\n", sin(n), sin(2.3 * n), n / 150
+}' > scattered.csv
+"$PROGRAM" scattered.csv --bits 48,64 --dt 0.01 --steps 2 --tolerance 1e-6 --nudge 1e-12 > out
+expect_text 'No sign of instability: 0 doublings'
+
+"$PROGRAM" three.csv --bits 48,128 --dt 0.001 --steps 60000 --tolerance 0.001 --softening 0.05 \
+  --nudge 1e-20 > out
+expect_text 'Unstable: '
+
+"$PROGRAM" three.csv --bits 3000,20000 --dt 0.001 --steps 20 --tolerance 1e-1000 \
+  --nudge 1e-5000 > out
+expect_text 'No sign of instability: 0 doublings'
+
+"$PROGRAM" extreme.csv --bits 0,64 --integer-bits 4294967295 --dt 1e5000 --steps 3 \
+  --tolerance 1e-4994 --nudge 1e-5000 > out
+expect_text 'Undecided: rounding is too close'
+
 # A report that can't be written isn't a success.
 if [ -w /dev/full ]; then
   code=0
