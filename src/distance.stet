@@ -62,6 +62,7 @@ pub fn Distance.max(self, other: Distance) -> Distance {
 // Returns the largest n for which this is at least 2^n times `smaller`.
 pub fn Distance.doublings_from(self, smaller: Distance) -> Size {
   require smaller.squared.sign() > 0, not smaller.squared.exceeds(@squared)
+  claim @has_doubled(result, smaller) and not @has_doubled(result + 1, smaller)
 
   var doublings: Size = 0
   while not smaller.squared.shifted(2 * (doublings + 1)).exceeds(@squared) { doublings += 1 }
@@ -169,6 +170,17 @@ pub spec fn Distance.is_beyond(self, limit: Fraction) -> Bool {
 
 spec fn has_root_beyond(numerator: Int, denominator: Int, limit: Fraction) -> Bool {
   numerator * square(limit.denominator.value()) > square(limit.numerator.value()) * denominator
+}
+
+// Whether this is more than `factor` times `other`.
+pub spec fn Distance.is_over(self, factor: Int, other: Distance) -> Bool {
+  @squared.top() * other.squared.bottom() > square(factor) * other.squared.top() * @squared.bottom()
+}
+
+// Whether this is at least 2^count times `other`.
+pub spec fn Distance.has_doubled(self, count: Int, other: Distance) -> Bool {
+  @squared.top() * other.squared.bottom()
+    >= other.squared.top() * power(2, 2 * count) * @squared.bottom()
 }
 
 // Whether this is at most 0.5 / 10^places.

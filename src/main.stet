@@ -60,6 +60,33 @@ fn Options.plan(self, take cluster: List<Star>) -> Plan {
   }
 }
 
+fn Options.answer(self, take cluster: List<Star>) -> (Text, Exit) {
+  study = Study.conduct(@plan(cluster))
+  var text = report.render(study)
+  if @nudge is some(nudge) {
+    text += "\n{report.twin_section(study, Experiment.conduct(study, nudge))}"
+  }
+
+  if @final_stars { text += "\n{report.final_stars(study)}" }
+  (text, if study.recommended() is none { :nothing_recommended } else { :recommended })
+}
+
+// A nudge adds its section after the recommendation, and changes no other byte, or the exit code.
+pub proof fn nudge_changes_nothing_else(options: Options, cluster: List<Star>) {
+  spec plain = Options { ..options, nudge: none }
+  claim if options.nudge is some(nudge)
+      and options.answer(cluster) returns (text, exit)
+      and plain.answer(cluster) returns (plain_text, plain_exit)
+      and Study.conduct(plain.plan(cluster)) returns study
+      and report.render(study) returns before
+      and Experiment.conduct(study, nudge) returns experiment
+      and report.twin_section(study, experiment) returns section {
+    exit == plain_exit
+      and plain_text.starts_with(before)
+      and text.bytes == before.bytes + ['\n'] + section.bytes + plain_text.bytes[before.size..]
+  }
+}
+
 fn complain(exit: Exit, message: Str) -> u8 {
   io.report(exit.code, "starbits: {system.unquoted_line(message)}")
 }
@@ -73,16 +100,10 @@ fn main() -> u8 {
   cluster = stars.parse(input.utf8_lossy()) catch e { return complain(:bad_input, "{e}") }
   if cluster.is_empty() { return complain(:bad_input, "there are no stars") }
 
-  study = Study.conduct(options.plan(cluster))
-  var text = report.render(study)
-  if options.nudge is some(nudge) {
-    text += "\n{report.twin_section(study, Experiment.conduct(study, nudge))}"
-  }
-
-  if options.final_stars { text += "\n{report.final_stars(study)}" }
+  (text, exit) = options.answer(cluster)
   io.with_stdout(add => add(text)) catch e {
     return complain(:output_lost, "the output is incomplete: {e}")
   }
 
-  if study.recommended() is none { Exit.nothing_recommended.code } else { Exit.recommended.code }
+  exit.code
 }

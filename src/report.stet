@@ -7,7 +7,7 @@ import ./fraction { Fraction }
 import ./run { Run, Stop }
 import ./study { Plan, Study }
 import ./trial { Trial }
-import ./verdict { Growth, Verdict }
+import ./verdict { Growth, Verdict, has_small_rounding, keeps_energy }
 
 pub fn render(study: Study) -> Text {
   // The report says that the runs were taken backward, so they have to be.
@@ -145,10 +145,18 @@ fn check_run_warning(study: Study) -> Text? {
 }
 
 pub fn twin_section(study: Study, experiment: Experiment) -> Text {
+  // The conclusion is drawn from all the rows, and never after an overflow.
+  claim if experiment.twins.overflow() is some(stop) {
+    result
+      == "The reference against its nudged twin:\nUndecided: a run {overflow(study.plan, stop)}.\n"
+  } else {
+    result.ends_with(conclusion(study, experiment.rows))
+  }
+
   findings = if experiment.twins.overflow() is some(stop) {
     "Undecided: a run {overflow(study.plan, stop)}.\n"
   } else {
-    twin_table(study.plan, experiment.rows) + conclusion(study, Verdict.of(experiment.rows))
+    twin_table(study.plan, experiment.rows) + conclusion(study, experiment.rows)
   }
 
   "The reference against its nudged twin:\n{findings}"
@@ -169,8 +177,17 @@ fn twin_table(plan: Plan, rows: [Row]) -> Text {
   right_aligned(cells)
 }
 
-fn conclusion(study: Study, verdict: Verdict) -> Text {
-  match verdict {
+fn conclusion(study: Study, rows: [Row]) -> Text {
+  // There's an answer just when every row can be trusted. Otherwise there's only a reason.
+  claim if not has_small_rounding(rows) {
+    result == "Undecided: rounding is too close to the separation. Add a finer precision.\n"
+  } else if not keeps_energy(rows) {
+    result == "Undecided: the energy changes too much. Try a shorter --dt.\n"
+  } else {
+    result.starts_with("Unstable: ") or result.starts_with("No sign of instability: ")
+  }
+
+  match Verdict.of(rows) {
     :rounding_too_close =>
       "Undecided: rounding is too close to the separation. Add a finer precision.\n"
     :energy_changed => "Undecided: the energy changes too much. Try a shorter --dt.\n"

@@ -12,6 +12,11 @@ pub type Verdict = rounding_too_close | energy_changed | unstable(Growth) | no_s
 const unstable_doublings = 10
 
 pub fn Verdict.of(rows: [Row]) -> Verdict {
+  claim (result is :rounding_too_close) == not has_small_rounding(rows)
+  claim (result is :unstable(_) | :no_sign(_)) == (has_small_rounding(rows) and keeps_energy(rows))
+  claim if result is :unstable(growth) { growth.is_true_of(rows) and growth.doublings >= 10 }
+  claim if result is :no_sign(growth) { growth.is_true_of(rows) and growth.doublings < 10 }
+
   if rows.any(row => is_rounding_too_close(row)) { return :rounding_too_close }
   if rows.any(row => energy.is_too_much(row.energy_change)) { return :energy_changed }
 
@@ -26,6 +31,23 @@ pub fn Verdict.of(rows: [Row]) -> Verdict {
 // A tenth of a distance has a hundredth of its square.
 fn is_rounding_too_close(row: Row) -> Bool {
   not row.separation.squared.exceeds(row.rounding.squared.times(Fraction.whole(100)))
+}
+
+pub spec fn has_small_rounding(rows: [Row]) -> Bool {
+  every row in rows { row.separation.is_over(10, row.rounding) }
+}
+
+pub spec fn keeps_energy(rows: [Row]) -> Bool {
+  every row in rows { 100 * row.energy_change.top() <= row.energy_change.bottom() }
+}
+
+// Whether this counts the whole doublings from a tenth of the last row's step to that row.
+spec fn Growth.is_true_of(self, rows: [Row]) -> Bool {
+  rows.last() is some(last) and @to == last.step and @from == @to / 10 and any early in rows {
+    early.step == @from
+      and last.separation.has_doubled(@doublings, early.separation)
+      and not last.separation.has_doubled(@doublings + 1, early.separation)
+  }
 }
 
 // If only the reference was good enough, this estimates the fractional bits that would have kept
