@@ -56,6 +56,14 @@ pub fn Distance.exceeds(self, limit: Fraction) -> Bool {
 }
 
 pub fn Distance.max(self, other: Distance) -> Distance {
+  claim every gap: Int, other_gap: Int, bits: Int {
+    if @is_gap(gap, bits) and other.is_gap(other_gap, bits) {
+      result.is_gap(max(gap, other_gap), bits)
+    }
+  } by {
+    gaps_keep_order(other, other_gap, self, gap, bits)
+  }
+
   Distance { squared: @squared.max(other.squared) }
 }
 

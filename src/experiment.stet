@@ -5,43 +5,80 @@ import ./energy { energy_change }
 import ./fraction { Fraction }
 import ./stars { Star }
 import ./study { Plan, Study }
+import ./trial { is_worst_error }
 import ./twins { Twins }
 
 pub data Row { step: Size, separation: Distance, rounding: Distance, energy_change: Fraction }
+
+fn Row.new(twins: Twins, plan: Plan) -> Row {
+  proved require twins.are_going()
+  claim result.step == twins.step and result.is_true_of(twins)
+
+  Row {
+    step: twins.step,
+    separation: twins.separation,
+    rounding: twins.rounding(),
+    energy_change: energy_change(twins.reference.run, plan.physics.gravity),
+  }
+}
 
 pub type Experiment {
   pub readonly span: Size,  // The step at which the twin departs, or else the last.
   pub readonly twins: Twins,
   pub readonly rows: List<Row>,  // They stop short if a run overflows.
+  first_pass: ProofOnly<CheckRun>,
 }
+  claim @twins.step <= @span
+  claim if @twins.are_going() {
+    @twins.step == @span and @rows.map(row => row.step) == row_steps(@span)
+  }
+  claim every row in @rows { row.is_true_of(@twins) }
 
 const row_intervals = 10
 
 pub fn Experiment.conduct(study: Study, nudge: Fraction) -> Experiment {
+  claim result.twins.reference.solves(study.plan.stars, study.plan)
+  claim if nudge_first(study.plan.stars, nudge) returns stars {
+    result.twins.twin.solves(stars, study.plan) and result.has_span_of(stars, study)
+  }
+
   plan = study.plan
   nudged = Plan { ..copy plan, stars: nudge_first(plan.stars, nudge) }
 
   // The rows' steps depend on the span, and a run doesn't store its past, so a first pass finds it.
   twin = nudged.start(plan.precisions.finest())
-  span = CheckRun.conduct(twin, study.reference, plan.tolerance).departure else plan.steps
+  first_pass = CheckRun.conduct(twin, study.reference, plan.tolerance)
+  span = first_pass.departure else plan.steps
 
   var twins = Twins(plan, nudged), rows = List<Row>()
-  for step in row_steps(span) {
+  steps = row_steps(span)
+  for index, step in steps {
+    invariant twins.reference.solves(plan.stars, plan) and twins.twin.solves(nudged.stars, plan)
+    invariant if index == 0 { twins.step == 0 } else { twins.step == steps[index - 1] }
+    invariant rows.map(row => row.step) == steps[..index]
+    invariant every row in rows { row.is_true_of(twins) }
+
+    spec earlier = twins
     twins.advance_to(step)
+    prove every row in rows { row.is_true_of(twins) } by { row.stays_true(earlier, twins) }
     if twins.overflow() is not none { break }
-    rows.push(Row {
-      step,
-      separation: twins.separation,
-      rounding: twins.rounding(),
-      energy_change: energy_change(twins.reference.run, plan.physics.gravity),
-    })
+    rows.push(Row(twins, plan))
   }
 
-  Experiment { span, twins, rows }
+  Experiment { span, twins, rows, first_pass: proof_only(first_pass) }
 }
 
 // Moves star 1 by the whole length of the nudge, since 2² + 3² + 6² is 7².
 fn nudge_first(take stars: List<Star>, nudge: Fraction) -> List<Star> {
+  require not stars.is_empty()
+
+  spec before = (old stars)[0]
+  claim result[1..] == (old stars)[1..]
+  claim result[0] == Star { ..before, x: result[0].x, y: result[0].y, z: result[0].z }
+  claim has_moved(result[0].x, before.x, 2, nudge)
+    and has_moved(result[0].y, before.y, 3, nudge)
+    and has_moved(result[0].z, before.z, 6, nudge)
+
   seventh = nudge.over(Fraction.whole(7))
   edit first = stars[0]
   first.x = first.x.plus(seventh.times(Fraction.whole(2)))
@@ -50,8 +87,39 @@ fn nudge_first(take stars: List<Star>, nudge: Fraction) -> List<Star> {
   stars
 }
 
+// Whether `after` is exactly `before` plus this many sevenths of the nudge.
+spec fn has_moved(after: Fraction, before: Fraction, sevenths: Int, nudge: Fraction) -> Bool {
+  after.top() == 7 * before.top() * nudge.bottom() + sevenths * nudge.top() * before.bottom()
+    and after.bottom() == 7 * before.bottom() * nudge.bottom()
+}
+
 fn row_steps(span: Size) -> List<Size> {
+  claim result.is_sorted() and result.last() == span
+  claim every k in 0..11 { result.has(k * span / 10) }
+
   var steps = List.filled_by(row_intervals + 1, k => Size(k * span / row_intervals))
   steps.dedup()
   steps
+}
+
+// Whether the span ends at the first step where a run of these stars, in the reference's word, is
+// beyond the tolerance from the reference, or else at the last step.
+spec fn Experiment.has_span_of(self, stars: [Star], study: Study) -> Bool {
+  @first_pass.has_checked(study.reference, study.plan.tolerance)
+    and @first_pass.run.solves(stars, study.plan.physics)
+    and @first_pass.run.word() == study.reference.word()
+    and @span == (@first_pass.departure else study.plan.steps)
+}
+
+// Whether the row's distances are the largest of any star, at any step up to its own.
+spec fn Row.is_true_of(self, twins: Twins) -> Bool {
+  opaque
+  is_worst_error(@separation, twins.reference.run, twins.twin.run, @step + 1)
+    and twins.is_rounding_at(@step, @rounding)
+}
+
+// A row is about the past, so it stays true as the runs go on.
+proof fn Row.stays_true(self, earlier: Twins, twins: Twins) {
+  require @is_true_of(earlier), twins.continues(earlier)
+  claim @is_true_of(twins)
 }

@@ -91,7 +91,7 @@ pub spec fn is_worst_error(error: Distance, run: Run, reference: Run, count: Int
     and error.is_gap(worst_gap_of(run, reference, count), reference.word().fraction_bits)
 }
 
-spec fn worst_gap_of(run: Run, reference: Run, count: Int) -> Int {
+pub spec fn worst_gap_of(run: Run, reference: Run, count: Int) -> Int {
   extra_bits = reference.word().fraction_bits - run.word().fraction_bits
   worst_gap(run.history[..count], reference.history[..count], extra_bits)
 }

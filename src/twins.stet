@@ -1,7 +1,9 @@
 // The reference, its nudged twin and their two finer copies, which take their steps together.
-import ./distance { Distance }
+import ./distance { Distance, largest_gap }
 import ./run { Run, Stop }
+import ./stars { Star }
 import ./study { Plan }
+import ./trial { is_worst_error, worst_gap_of }
 
 const finer_copy_extra_bits = 64
 
@@ -13,15 +15,20 @@ pub data Pair {
 }
 
 fn Pair.new(plan: Plan) -> Pair {
+  claim result.solves(plan.stars, plan) and result.is_at(0)
+
   run = plan.start(plan.precisions.finest())
   finer = plan.start(plan.precisions.finest() + finer_copy_extra_bits)
   Pair { rounding: gap(run, finer), run, finer }
 }
 
 fn Pair.advance(edit self) {
+  proved require @is_going() and @is_at(@run.steps)
+  claim @continues(old self) and @is_at(old @run.steps + 1)
+
   @run.advance()
   @finer.advance()
-  @rounding = @rounding.max(gap(@run, @finer))
+  @rounding = furthest(@rounding, @run, @finer)
 }
 
 // The distances mean nothing once a run has overflowed, since it's then a step behind.
@@ -31,33 +38,124 @@ pub type Twins {
   pub readonly step: Size,
   pub readonly separation: Distance,  // The furthest that the twin has been from the reference.
 }
+  // No run goes on after another has overflowed, so an overflow is the earliest of all four.
+  claim @reference.is_at(@step) and @twin.is_at(@step)
+  claim @reference.finer.word().fraction_bits == @twin.finer.word().fraction_bits
+  claim if @are_going() {
+    is_worst_error(@separation, @reference.run, @twin.run, @step + 1)
+  }
 
 pub fn Twins.new(plan: Plan, nudged: Plan) -> Twins {
+  proved require nudged.precisions == plan.precisions
+  claim result.step == 0
+  claim result.reference.solves(plan.stars, plan) and result.twin.solves(nudged.stars, nudged)
+
   (reference, twin) = (Pair(plan), Pair(nudged))
   Twins { separation: gap(reference.run, twin.run), reference, twin, step: 0 }
 }
 
 // Stops early at a step in which any run overflows.
 pub fn Twins.advance_to(edit self, last: Size) {
-  while @step < last and @overflow() is none { @advance() }
+  proved require @step <= last
+  claim @continues(old self) and @step <= last and if @are_going() { @step == last }
+
+  while @step < last and @overflow() is none {
+    invariant @continues(old self) and @step <= last
+
+    @advance()
+  }
 }
 
 fn Twins.advance(edit self) {
+  proved require @are_going()
+  claim @continues(old self) and @step == old @step + 1
+
   @reference.advance()
   @twin.advance()
   @step += 1
-  @separation = @separation.max(gap(@reference.run, @twin.run))
+  @separation = furthest(@separation, @reference.run, @twin.run)
 }
 
 pub fn Twins.overflow(self) -> Stop? {
+  claim (result is none) == @are_going()
+
   @reference.run.overflow
     else @twin.run.overflow
     else @reference.finer.overflow
     else @twin.finer.overflow
 }
 
-pub fn Twins.rounding(self) -> Distance { @reference.rounding.max(@twin.rounding) }
+pub fn Twins.rounding(self) -> Distance {
+  proved require @are_going()
+  claim @is_rounding_at(@step, result)
+
+  larger = @reference.rounding.max(@twin.rounding)
+  spec bits = @reference.finer.word().fraction_bits
+  prove @reference.rounding.is_gap(@reference.worst_gap(@step), bits)
+  prove @twin.rounding.is_gap(@twin.worst_gap(@step), bits)
+  prove larger.is_gap(max(@reference.worst_gap(@step), @twin.worst_gap(@step)), bits)
+  larger
+}
+
+// Brings the furthest that two runs have been apart up to date with their latest step.
+fn furthest(earlier: Distance, coarse: Run, fine: Run) -> Distance {
+  claim if coarse.steps == fine.steps and is_worst_error(earlier, coarse, fine, fine.steps) {
+    is_worst_error(result, coarse, fine, fine.steps + 1)
+  }
+
+  spec extra_bits = fine.word().fraction_bits - coarse.word().fraction_bits
+  spec latest = largest_gap(coarse.state.positions, fine.state.positions, extra_bits)
+  prove if coarse.steps == fine.steps {
+    worst_gap_of(coarse, fine, fine.steps + 1)
+      == max(worst_gap_of(coarse, fine, fine.steps), latest)
+  }
+
+  earlier.max(gap(coarse, fine))
+}
 
 fn gap(coarse: Run, fine: Run) -> Distance {
+  claim if coarse.steps == 0 and fine.steps == 0 { is_worst_error(result, coarse, fine, 1) }
+
   Distance.between(coarse.state, coarse.word().fraction_bits, fine.state, fine.word().fraction_bits)
+}
+
+// Whether both runs follow the plan from these stars, at its finest precision and 64 bits finer.
+pub spec fn Pair.solves(self, stars: [Star], plan: Plan) -> Bool {
+  @run.solves(stars, plan.physics)
+    and @finer.solves(stars, plan.physics)
+    and @run.word().integer_bits == plan.integer_bits
+    and @finer.word().integer_bits == plan.integer_bits
+    and @run.word().fraction_bits == plan.precisions.finest()
+    and @finer.word().fraction_bits == plan.precisions.finest() + 64
+}
+
+spec fn Pair.is_going(self) -> Bool { @run.overflow is none and @finer.overflow is none }
+
+pub spec fn Twins.are_going(self) -> Bool { @reference.is_going() and @twin.is_going() }
+
+// Whether each run has taken just this many steps, or overflowed in the last of them.
+spec fn Pair.is_at(self, step: Int) -> Bool {
+  @run.last_step() == step
+    and @finer.last_step() == step
+    and if @is_going() { is_worst_error(@rounding, @run, @finer, step + 1) }
+}
+
+// Whether `rounding` is the furthest that either run has been from its finer copy, up to this step.
+pub spec fn Twins.is_rounding_at(self, step: Int, rounding: Distance) -> Bool {
+  0 <= step <= min(@reference.steps(), @twin.steps())
+    and rounding.is_gap(
+      max(@reference.worst_gap(step), @twin.worst_gap(step)),
+      @reference.finer.word().fraction_bits,
+    )
+}
+
+spec fn Pair.steps(self) -> Int { min(@run.steps, @finer.steps) }
+spec fn Pair.worst_gap(self, step: Int) -> Int { worst_gap_of(@run, @finer, step + 1) }
+
+spec fn Pair.continues(self, earlier: Pair) -> Bool {
+  @run.continues(earlier.run) and @finer.continues(earlier.finer)
+}
+
+pub spec fn Twins.continues(self, earlier: Twins) -> Bool {
+  @reference.continues(earlier.reference) and @twin.continues(earlier.twin)
 }
