@@ -1,7 +1,9 @@
 // How much a run's energy has changed since its start.
+import big { power }
 import ./bounds { Bounds }
 import ./fraction { Fraction }
 import ./leapfrog { Leapfrog, State }
+import ./ratio { Ratio, order_is_transitive }
 import ./run { Run }
 
 const first_try_bits = 128
@@ -15,9 +17,15 @@ pub fn is_too_much(change: Fraction) -> Bool {
 // The exact fraction has every pair's root in its denominator, and takes minutes for 200 stars. So
 // this returns a bound just above it, which has the same two digits and is too much only if it is.
 pub fn energy_change(run: Run, constant: Fraction) -> Fraction {
+  claim stands_for(result, exact_change(run.leapfrog, constant, run.start, run.state))
+
   var bits: Size = first_try_bits
   loop {
     if enclose_change(run, constant, bits) is some(change) and is_settled(change) {
+      proof settled_bounds_decide(
+        change,
+        exact_change(run.leapfrog, constant, run.start, run.state),
+      )
       return change.high
     }
 
@@ -33,19 +41,33 @@ fn is_settled(change: Bounds) -> Bool {
 
 // Returns none if there are too few bits to tell K + U from 0.
 fn enclose_change(run: Run, constant: Fraction, bits: Size) -> Bounds? {
+  claim if result is some(found) {
+    found.encloses(exact_change(run.leapfrog, constant, run.start, run.state))
+  }
+
   var change = Bounds.zero(), scale = Bounds.zero()
   for star in 0..run.leapfrog.masses.size {
+    invariant sums(run.leapfrog, constant, run.start, run.state, star, 0).are_in(change, scale)
+
     for other in 0..star + 1 {
+      invariant sums(run.leapfrog, constant, run.start, run.state, star, other)
+        .are_in(change, scale)
+
       before = term(run.leapfrog, constant, run.start, star, other)
       after = term(run.leapfrog, constant, run.state, star, other)
 
       // Subtracting before any rounding leaves exactly 0 if nothing has changed.
-      change = change.plus(after.minus(before), bits)
+      difference = after.minus(before)
+      prove Ratio.of(difference) == Ratio.of(after).plus(Ratio.of(before).negated())
+      change = change.plus(difference, bits)
+      prove Ratio.of(before.abs()) == Ratio.of(before).abs()
       scale = scale.plus(before.abs(), bits)
     }
   }
 
   size = change.abs()
+  spec total = sums(run.leapfrog, constant, run.start, run.state, run.leapfrog.masses.size, 0)
+  proof no_change_is_zero(size, total.change, total.scale)
   if size.high.sign() == 0 { return Bounds.zero() }
   if scale.high.sign() == 0 { panic("stars with no K or U either stay still or collide") }
   if scale.low.sign() == 0 { return none }
@@ -54,14 +76,112 @@ fn enclose_change(run: Run, constant: Fraction, bits: Size) -> Bounds? {
 
 // K - U has a term for each pair of stars, and one for each star with itself, which is its p² / 2m.
 fn term(leapfrog: Leapfrog, constant: Fraction, state: State, star: Size, other: Size) -> Fraction {
+  claim Ratio.of(result) == exact_term(leapfrog, constant, state, star, other)
+
   (bits, mass) = (leapfrog.word.fraction_bits, leapfrog.masses[star])
   if other == star {
     return Fraction.from_integer(state.momenta[star].length_squared())
       .over(mass.shifted(2 * bits + 1))
   }
 
-  root = leapfrog.gravity.root(state.positions[other].minus(state.positions[star]))
+  root = leapfrog.gravity.root(state.positions[star], state.positions[other])
   if root.is_zero() { return Fraction.whole(0) }
   pull = constant.times(mass).times(leapfrog.masses[other])
   pull.shifted(bits).over(Fraction.from_integer(root)).negated()
+}
+
+// Whether `change` is at least the exact one, and is only above 0.01 if that is.
+pub spec fn stands_for(change: Fraction, exact: Ratio) -> Bool {
+  opaque
+  exact.is_at_most(Ratio.of(change))
+    and (100 * change.top() <= change.bottom()) == (100 * exact.top <= exact.bottom)
+}
+
+proof fn no_change_is_zero(size: Bounds, change: Ratio, scale: Ratio) {
+  require size.encloses(change.abs())
+  claim if size.high.top() == 0 { change.abs().over(scale).top == 0 }
+}
+
+proof fn settled_bounds_decide(change: Bounds, exact: Ratio) {
+  require change.encloses(exact)
+  require (100 * change.low.top() <= change.low.bottom())
+    == (100 * change.high.top() <= change.high.bottom())
+  claim stands_for(change.high, exact)
+
+  limit = Ratio { top: 1, bottom: 100 }
+  order_is_transitive(Ratio.of(change.low), exact, limit)
+  order_is_transitive(exact, Ratio.of(change.high), limit)
+}
+
+pub spec fn exact_change(
+  leapfrog: Leapfrog,
+  constant: Fraction,
+  start: State,
+  state: State,
+) -> Ratio {
+  opaque
+  total = sums(leapfrog, constant, start, state, leapfrog.masses.size, 0)
+  total.change.abs().over(total.scale)
+}
+
+// The change in K - U, and K + U at the start.
+spec data Sums { change: Ratio, scale: Ratio }
+
+spec fn Sums.are_in(self, change: Bounds, scale: Bounds) -> Bool {
+  change.encloses(@change) and scale.encloses(@scale)
+}
+
+// Adds up the terms that come before (star, other).
+spec fn sums(
+  leapfrog: Leapfrog,
+  constant: Fraction,
+  start: State,
+  state: State,
+  star: Int,
+  other: Int,
+) -> Sums {
+  decreases (star, other)
+
+  if other > 0 {
+    earlier = sums(leapfrog, constant, start, state, star, other - 1)
+    before = exact_term(leapfrog, constant, start, star, other - 1)
+    after = exact_term(leapfrog, constant, state, star, other - 1)
+    Sums {
+      change: earlier.change.plus(after.plus(before.negated())),
+      scale: earlier.scale.plus(before.abs()),
+    }
+  } else if star > 0 {
+    sums(leapfrog, constant, start, state, star - 1, star)
+  } else {
+    Sums { change: Ratio.zero(), scale: Ratio.zero() }
+  }
+}
+
+// A star's p² / 2m, or a pair's -G m1 m2 / root, in the user's units.
+spec fn exact_term(
+  leapfrog: Leapfrog,
+  constant: Fraction,
+  state: State,
+  star: Int,
+  other: Int,
+) -> Ratio {
+  opaque
+  count = min(leapfrog.masses.size, state.positions.size)
+  if not (0 <= star < count and 0 <= other < count) { return Ratio.zero() }
+
+  (bits, mass, other_mass) =
+    (leapfrog.word.fraction_bits, leapfrog.masses[star], leapfrog.masses[other])
+  if other == star {
+    momentum = state.momenta[star]
+    Ratio { top: momentum.dot(momentum), bottom: 1 }.over(Ratio {
+      top: mass.top() * power(2, 2 * bits + 1),
+      bottom: mass.bottom(),
+    })
+  } else {
+    root = leapfrog.gravity.exact_root(state.positions[star], state.positions[other])
+    Ratio {
+      top: constant.top() * mass.top() * other_mass.top() * power(2, bits),
+      bottom: constant.bottom() * mass.bottom() * other_mass.bottom(),
+    }.over(Ratio { top: root, bottom: 1 }).negated()
+  }
 }

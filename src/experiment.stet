@@ -1,7 +1,7 @@
 // Nudges a star, and measures how far that takes the cluster from the reference.
 import ./check_run { CheckRun }
 import ./distance { Distance }
-import ./energy { energy_change }
+import ./energy { energy_change, exact_change, stands_for }
 import ./fraction { Fraction }
 import ./stars { Star }
 import ./study { Plan, Study }
@@ -12,7 +12,7 @@ pub data Row { step: Size, separation: Distance, rounding: Distance, energy_chan
 
 fn Row.new(twins: Twins, plan: Plan) -> Row {
   proved require twins.are_going()
-  claim result.step == twins.step and result.is_true_of(twins)
+  claim result.step == twins.step and result.is_true_of(twins, plan)
 
   Row {
     step: twins.step,
@@ -32,12 +32,12 @@ pub type Experiment {
   claim if @twins.are_going() {
     @twins.step == @span and @rows.map(row => row.step) == row_steps(@span)
   }
-  claim every row in @rows { row.is_true_of(@twins) }
 
 const row_intervals = 10
 
 pub fn Experiment.conduct(study: Study, nudge: Fraction) -> Experiment {
   claim result.twins.reference.solves(study.plan.stars, study.plan)
+  claim every row in result.rows { row.is_true_of(result.twins, study.plan) }
   claim if nudge_first(study.plan.stars, nudge) returns stars {
     result.twins.twin.solves(stars, study.plan) and result.has_span_of(stars, study)
   }
@@ -56,11 +56,14 @@ pub fn Experiment.conduct(study: Study, nudge: Fraction) -> Experiment {
     invariant twins.reference.solves(plan.stars, plan) and twins.twin.solves(nudged.stars, plan)
     invariant if index == 0 { twins.step == 0 } else { twins.step == steps[index - 1] }
     invariant rows.map(row => row.step) == steps[..index]
-    invariant every row in rows { row.is_true_of(twins) }
+    invariant every row in rows { row.is_true_of(twins, plan) }
 
     spec earlier = twins
     twins.advance_to(step)
-    prove every row in rows { row.is_true_of(twins) } by { row.stays_true(earlier, twins) }
+    prove every row in rows { row.is_true_of(twins, plan) } by {
+      row.stays_true(earlier, twins, plan)
+    }
+
     if twins.overflow() is not none { break }
     rows.push(Row(twins, plan))
   }
@@ -111,15 +114,21 @@ spec fn Experiment.has_span_of(self, stars: [Star], study: Study) -> Bool {
     and @span == (@first_pass.departure else study.plan.steps)
 }
 
-// Whether the row's distances are the largest of any star, at any step up to its own.
-spec fn Row.is_true_of(self, twins: Twins) -> Bool {
+// Whether the row's distances are the largest of any star, at any step up to its own, and its
+// energy change is the reference's at that step.
+spec fn Row.is_true_of(self, twins: Twins, plan: Plan) -> Bool {
   opaque
-  is_worst_error(@separation, twins.reference.run, twins.twin.run, @step + 1)
+  run = twins.reference.run
+  is_worst_error(@separation, run, twins.twin.run, @step + 1)
     and twins.is_rounding_at(@step, @rounding)
+    and stands_for(
+      @energy_change,
+      exact_change(run.leapfrog, plan.physics.gravity, run.start, run.history[@step]),
+    )
 }
 
 // A row is about the past, so it stays true as the runs go on.
-proof fn Row.stays_true(self, earlier: Twins, twins: Twins) {
-  require @is_true_of(earlier), twins.continues(earlier)
-  claim @is_true_of(twins)
+proof fn Row.stays_true(self, earlier: Twins, twins: Twins, plan: Plan) {
+  require @is_true_of(earlier, plan), twins.continues(earlier)
+  claim @is_true_of(twins, plan)
 }

@@ -86,9 +86,41 @@ spec fn Gravity.is_impulse(
     )
 }
 
-// Returns the softened distance that an impulse uses for two stars at this offset.
-pub fn Gravity.root(self, offset: Vector) -> Integer {
-  square_root(offset.length_squared().add(@softening_squared))
+// Returns the softened distance that an impulse uses for two stars in these places.
+pub fn Gravity.root(self, here: Vector, there: Vector) -> Integer {
+  claim result.value() == @exact_root(here, there)
+
+  squared = there.minus(here).length_squared().add(@softening_squared)
+  prove @exact_root(here, there) == floor_root(squared.value())
+  root = square_root(squared)
+  proof root_is_unique(root.value(), floor_root(squared.value()), squared.value())
+  root
+}
+
+pub spec fn Gravity.exact_root(self, here: Vector, there: Vector) -> Int {
+  opaque
+
+  claim result >= 0
+
+  (x, y, z) = (
+    there.along(:x) - here.along(:x),
+    there.along(:y) - here.along(:y),
+    there.along(:z) - here.along(:z),
+  )
+  floor_root(x * x + y * y + z * z + @softening_squared.value())
+}
+
+proof fn root_is_unique(one: Int, other: Int, n: Int) {
+  require is_root(one, n), is_root(other, n)
+  claim one == other
+}
+
+spec fn floor_root(n: Int) -> Int {
+  claim is_root(result, max(n, 0))
+
+  if n <= 0 { return 0 }
+  next = floor_root(n - 1) + 1
+  if next * next <= n { next } else { next - 1 }
 }
 
 // The library's root isn't proved, so it's checked here.

@@ -1,0 +1,53 @@
+// Fractions for claims, which stand for exact values that the program never works out.
+import ./fraction { Fraction }
+
+pub spec data Ratio { top: Int, bottom: Int } where bottom > 0
+
+pub spec fn Ratio.zero() -> Ratio { Ratio { top: 0, bottom: 1 } }
+
+pub spec fn Ratio.of(number: Fraction) -> Ratio {
+  Ratio { top: number.top(), bottom: number.bottom() }
+}
+
+pub spec fn Ratio.plus(self, other: Ratio) -> Ratio {
+  opaque
+  Ratio { top: @top * other.bottom + other.top * @bottom, bottom: @bottom * other.bottom }
+}
+
+pub spec fn Ratio.negated(self) -> Ratio { Ratio { top: -@top, bottom: @bottom } }
+
+pub spec fn Ratio.abs(self) -> Ratio {
+  if @top < 0 { @negated() } else { self }
+}
+
+// This is 0 unless the divisor is positive.
+pub spec fn Ratio.over(self, divisor: Ratio) -> Ratio {
+  if divisor.top <= 0 { return Ratio.zero() }
+  Ratio { top: @top * divisor.bottom, bottom: @bottom * divisor.top }
+}
+
+pub spec fn Ratio.is_at_most(self, other: Ratio) -> Bool {
+  opaque
+  @top * other.bottom <= other.top * @bottom
+}
+
+pub proof fn order_is_transitive(low: Ratio, middle: Ratio, high: Ratio) {
+  claim if low.is_at_most(middle) and middle.is_at_most(high) { low.is_at_most(high) }
+}
+
+pub proof fn adding_keeps_order(low: Ratio, high: Ratio, term: Ratio) {
+  require low.is_at_most(high)
+  claim low.plus(term).is_at_most(high.plus(term))
+
+  mul_monotonic(low.top * high.bottom, high.top * low.bottom, term.bottom * term.bottom)
+}
+
+pub proof fn dividing_keeps_order(low: Ratio, high: Ratio, small: Ratio, large: Ratio) {
+  require low.top >= 0, small.top > 0, low.is_at_most(high), small.is_at_most(large)
+  claim large.top > 0 and low.over(large).is_at_most(high.over(small))
+
+  prove large.top > 0
+
+  mul_monotonic(low.top * high.bottom, high.top * low.bottom, small.top * large.bottom)
+  mul_monotonic(small.top * large.bottom, large.top * small.bottom, high.top * low.bottom)
+}
