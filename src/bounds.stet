@@ -23,6 +23,7 @@ pub fn Bounds.plus(self, term: Fraction, bits: Size) -> Bounds {
   claim every exact: Ratio {
     if @encloses(exact) { result.encloses(exact.plus(Ratio.of(term))) }
   } by {
+    // Each bound stays on its side when the term is added, and rounding moves it further out.
     (low, high, added) = (Ratio.of(@low), Ratio.of(@high), Ratio.of(term))
     adding_keeps_order(low, exact, added)
     adding_keeps_order(exact, high, added)
@@ -51,6 +52,7 @@ pub fn Bounds.abs(self) -> Bounds {
   claim every exact: Ratio {
     if @encloses(exact) { result.encloses(exact.abs()) }
   } by {
+    // Negating swaps the bounds, and the new high one is above both candidates.
     (low, high) = (Ratio.of(@low), Ratio.of(@high))
     prove high.negated().is_at_most(exact.negated()) and exact.negated().is_at_most(low.negated())
     prove high.is_at_most(Ratio.of(result.high)) and low.negated().is_at_most(Ratio.of(result.high))

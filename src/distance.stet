@@ -60,8 +60,6 @@ pub fn Distance.max(self, other: Distance) -> Distance {
     if @is_gap(gap, bits) and other.is_gap(other_gap, bits) {
       result.is_gap(max(gap, other_gap), bits)
     }
-  } by {
-    gaps_keep_order(other, other_gap, self, gap, bits)
   }
 
   Distance { squared: @squared.max(other.squared) }

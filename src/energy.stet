@@ -47,8 +47,6 @@ fn enclose_change(run: Run, constant: Fraction, bits: Size) -> Bounds? {
 
   var change = Bounds.zero(), scale = Bounds.zero()
   for star in 0..run.leapfrog.masses.size {
-    invariant sums(run.leapfrog, constant, run.start, run.state, star, 0).are_in(change, scale)
-
     for other in 0..star + 1 {
       invariant sums(run.leapfrog, constant, run.start, run.state, star, other)
         .are_in(change, scale)
@@ -107,10 +105,6 @@ proof fn settled_bounds_decide(change: Bounds, exact: Ratio) {
   require (100 * change.low.top() <= change.low.bottom())
     == (100 * change.high.top() <= change.high.bottom())
   claim stands_for(change.high, exact)
-
-  limit = Ratio { top: 1, bottom: 100 }
-  order_is_transitive(Ratio.of(change.low), exact, limit)
-  order_is_transitive(exact, Ratio.of(change.high), limit)
 }
 
 pub spec fn exact_change(

@@ -92,9 +92,7 @@ pub fn Gravity.root(self, here: Vector, there: Vector) -> Integer {
 
   squared = there.minus(here).length_squared().add(@softening_squared)
   prove @exact_root(here, there) == floor_root(squared.value())
-  root = square_root(squared)
-  proof root_is_unique(root.value(), floor_root(squared.value()), squared.value())
-  root
+  square_root(squared)
 }
 
 pub spec fn Gravity.exact_root(self, here: Vector, there: Vector) -> Int {
@@ -108,11 +106,6 @@ pub spec fn Gravity.exact_root(self, here: Vector, there: Vector) -> Int {
     there.along(:z) - here.along(:z),
   )
   floor_root(x * x + y * y + z * z + @softening_squared.value())
-}
-
-proof fn root_is_unique(one: Int, other: Int, n: Int) {
-  require is_root(one, n), is_root(other, n)
-  claim one == other
 }
 
 spec fn floor_root(n: Int) -> Int {

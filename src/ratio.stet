@@ -38,16 +38,9 @@ pub proof fn order_is_transitive(low: Ratio, middle: Ratio, high: Ratio) {
 pub proof fn adding_keeps_order(low: Ratio, high: Ratio, term: Ratio) {
   require low.is_at_most(high)
   claim low.plus(term).is_at_most(high.plus(term))
-
-  mul_monotonic(low.top * high.bottom, high.top * low.bottom, term.bottom * term.bottom)
 }
 
 pub proof fn dividing_keeps_order(low: Ratio, high: Ratio, small: Ratio, large: Ratio) {
   require low.top >= 0, small.top > 0, low.is_at_most(high), small.is_at_most(large)
   claim large.top > 0 and low.over(large).is_at_most(high.over(small))
-
-  prove large.top > 0
-
-  mul_monotonic(low.top * high.bottom, high.top * low.bottom, small.top * large.bottom)
-  mul_monotonic(small.top * large.bottom, large.top * small.bottom, high.top * low.bottom)
 }

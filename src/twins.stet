@@ -91,6 +91,8 @@ pub fn Twins.rounding(self) -> Distance {
 
   larger = @reference.rounding.max(@twin.rounding)
   spec bits = @reference.finer.word().fraction_bits
+
+  // Both copies have the same bits, so the larger distance has the larger gap.
   prove @reference.rounding.is_gap(@reference.worst_gap(@step), bits)
   prove @twin.rounding.is_gap(@twin.worst_gap(@step), bits)
   prove larger.is_gap(max(@reference.worst_gap(@step), @twin.worst_gap(@step)), bits)
