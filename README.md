@@ -50,6 +50,7 @@ Numbers such as `0.1` and `6.674e-11` are read exactly.
 | `--integer-bits` | A component of a position or a momentum overflows at ±2^N | 15 |
 | `--softening` | The Plummer softening length, ε | 0 |
 | `--gravity` | The gravitational constant, G | 1 |
+| `--nudge` | Also test for instability, by moving star 1 this far. It's positive, and at most a millionth of the tolerance | |
 | `--final-stars` | Also print the reference's last positions and velocities | |
 
 It exits with 0 if it recommends a precision, 1 if it can't because the reference overflowed, 2 for
@@ -64,9 +65,9 @@ The example takes about 2 seconds, and 100 stars for 2,000 steps at six precisio
 
 If a cluster is really unstable, as above, every precision keeps losing digits at about the same
 rate, and more bits only put off the departure. If it's stable, the losses slow down, and they're
-just rounding. Run the same command on examples/binary.csv to see that.
+just rounding. Run the same command on examples/binary.csv to see that, or add `--nudge` to be told.
 
-All the runs share one `--dt`, so the report says nothing of the error that the step's size causes.
+All the runs share one `--dt`, so their errors leave out the one that the step's size causes.
 Fixed point works best in units that keep masses, lengths and speeds near 1.
 
 ## The check run
@@ -90,6 +91,66 @@ finer than any precision that you might use, and than the smallest detail in you
 It costs one pass forward at its own precision, and another at the recommended one. That adds about
 40% to the time with five or six precisions, and about 80% with two. It stops as soon as it has
 something to report, and costs nothing if the reference, or nothing, is recommended.
+
+## Is it really unstable?
+`--nudge` adds a *twin* of the reference, whose star 1 starts 2/7, 3/7 and 6/7 of the nudge further
+along x, y and z. Each of the two also gets a *finer copy*, with 64 more fractional bits, to show
+how much of their separation could be rounding. These extra runs aren't taken backward.
+
+    tmp/main examples/pythagorean.csv --bits 32,128 \
+      --dt 0.001 --steps 60000 --tolerance 0.001 --softening 0.05 --nudge 1e-20
+
+This follows the recommendation. The rest of the report and the exit code stay as they were.
+
+```text
+The reference against its nudged twin:
+  step   t  separation  rounding  energy change
+     0   0     1.0e-20   9.6e-40              0
+ 6,000   6     1.4e-19   8.3e-35         3.8e-6
+12,000  12     2.1e-18   9.3e-34         3.0e-5
+18,000  18     2.9e-15   1.6e-30         2.9e-5
+24,000  24     1.1e-14   5.7e-30         2.9e-5
+30,000  30     8.5e-14   4.6e-29         2.8e-5
+36,000  36     8.5e-12   4.6e-27         2.9e-5
+42,000  42     2.1e-11   1.2e-26         2.9e-5
+48,000  48     3.9e-11   2.1e-26         2.9e-5
+54,000  54     2.8e-10   1.5e-25         2.6e-5
+60,000  60      8.0e-9   4.3e-24         1.6e-5
+Unstable: 35 doublings from t = 6 to t = 60.
+The whole run may need about 63 fractional bits.
+```
+
+The table covers the *span*, which ends when a star of the twin is first beyond the tolerance from
+the reference, or else at the last step.
+- **separation** is the furthest that any star of the twin has been from its place in the reference.
+- **rounding** is the same, between either run and its finer copy.
+- **energy change** is how far the reference's K − U is from its start, over K + U at the start. K is
+  the sum of p² / 2m, and U that of G m₁ m₂ / root, with the root that a step uses, unless it's 0.
+
+The verdict is the first of these that applies, going by exact values:
+
+| Verdict | When |
+|-|-|
+| Undecided, with no table | One of the four runs overflows within the span |
+| Undecided: add a finer precision | In some row, rounding is a tenth of the separation or more |
+| Undecided: try a shorter `--dt` | In some row, the energy change is above 0.01 |
+| Unstable | The separation doubles 10 times or more after the first tenth of the span |
+| No sign of instability | It doubles fewer times. Steady drift, as in examples/binary.csv, gives 3 |
+
+If it's unstable, the reference is recommended and the next finest precision departed, the last line
+estimates the bits that you need: that precision's, one more, and one for each doubling that the same
+rate would bring between its departure and the last step.
+
+Its limits:
+- One nudge can miss an instability. It moves one star in one direction, and the run may be too short
+  for 10 doublings: even `--steps 0` can give "No sign of instability". That doesn't mean stable.
+- The bits are only estimated, since the rate needn't hold. Add them to `--bits`, with a much finer
+  reference, and run again.
+- The energy is only worked out at the rows, so a change that comes and goes between them isn't seen.
+
+It costs six passes forward over the span: two to find its end, and one for each of the four runs. If
+the span is the whole run, expect two to three times as long as without it. 100 stars for 1,000 steps
+at six precisions went from 51 seconds to 93. An earlier end costs less, in proportion.
 
 ## The arithmetic
 A run stores each star's position and momentum, rounded to its precision. A step is a leapfrog:
@@ -138,24 +199,39 @@ Proved:
   half a unit in it.
 - The number of places that's worked out for a final velocity is enough, at any mass, for the
   momentum's last bit to change the last of them. Printing it to those places is only tested.
+- A nudge only adds its section. It changes no other byte of the report, nor whether the exit code
+  that's chosen is 0 or 1.
+- The twin starts from your stars with just that nudge, and each finer copy solves the same problem
+  as its run, with 64 more fractional bits. The span ends at the twin's first step beyond the
+  tolerance, or else the last. The four runs take every step of it, or stop at the first overflow.
+- Each row's separation and rounding are exactly the largest of any star up to its step. Its energy
+  change is above 0.01 just when the exact one is, though the program works with bounds on it.
+- You're told "Unstable" or "No sign of instability" just when no run overflowed and, in every row,
+  rounding is under a tenth of the separation and the energy change is at most 0.01. Otherwise you're
+  given the first reason that applies.
+- The doublings are counted exactly, and the verdict that's worked out is then unstable just when
+  there are 10 or more.
 
 Checked each time the program runs:
-- The library's integer square root isn't proved, so each one in a step is checked, and a wrong one
-  would panic.
+- The library's integer square root isn't proved, so each one in a step or an energy is checked, and
+  a wrong one would panic.
+- The bounds on an energy change are tightened until both give the same two digits.
 - It takes every run back to its start before it reports, and would panic if one didn't get there.
   It's proved that the report asks for this, that the parallel loop yields every run's start, that
   each of its passes really rewinds its run, and that this takes as many steps backward as the run
-  took forward. The check run isn't rewound.
+  took forward. The check run and the nudge's runs aren't rewound.
 
 Only tested:
 - That the updates amount to gravity: against steps worked by hand and a Kepler orbit.
 - Reading the stars and the options other than `--bits`, and passing them all to the study.
 - Writing the report: which number goes in which cell, which steps get a row, which cause is named
   when there are several, the other warnings, the final stars and the exit code.
+- Which nudges are refused, that a valid one never panics, the estimate of bits, and writing the
+  twin's table and the line that gives the doublings.
 - That a final velocity, as it's printed, gives back the very momentum that's stored.
 - That a reference is called coarse whenever its rounding does pass the tolerance: against a far
   finer run, in clusters whose gravity is too weak to magnify an error.
 
-test/model.py works out 900 random cases in exact fractions, and writes its own report for each. The
-built program's has to match it word for word, its final positions bit for bit, and its final
-velocities digit for digit.
+test/model.py works out 960 random cases in exact fractions, and again with a nudge wherever the
+tolerance allows one. It writes its own report for each. The built program's has to match it word for
+word, its final positions bit for bit, and its final velocities digit for digit.
