@@ -1,12 +1,16 @@
 # Notes
 
 ## Open questions
-There are none.
+- Should `--trim` count a position halfway through a step? Its ticket only names the start and the end
+  of each step. But a star that turns around can pass a power of two just at the halfway point, and
+  the word would then overflow, against rule 3. So it's counted, which changes the answer only there.
+  For example, masses of 1 at x = ±0.75 with vx = ±0.5, G = 4 and dt = 1 reach ±1 and are back at
+  ±0.75 after one step. They're given 1 integer bit, where the ticket's words give 0.
 
 ## Rules that must always hold
 1. Running forward and then backward restores every starting bit.
 2. The impulses between two stars are exactly equal and opposite, so total momentum never changes.
-3. A precision that overflows is never recommended.
+3. A precision that overflows is never recommended, so neither is a trimmed word in which it would.
 4. A precision that strays beyond my tolerance, at any step, is never recommended, and I'm told the
    first step at which it did.
 5. Of the precisions that are good enough, I'm given the cheapest.
@@ -18,6 +22,9 @@ There are none.
 10. I'm told "Unstable" or "No sign of instability" only if, in every row, rounding is under a tenth
     of the separation and the energy change is at most 0.01.
 11. A valid nudge never changes the rest of the report, or the exit code.
+12. `--trim` never changes the recommended fractional bits, any other line of the report, or the exit
+    code.
+13. The trimmed word is never longer than the untrimmed one.
 
 ## Other rules
 - The tolerance is on positions alone, in the input's unit of length, at the start and after every
@@ -25,6 +32,9 @@ There are none.
 - The reference is recommended when nothing cheaper qualifies, with a warning that nothing has
   checked it. If it overflows, nothing is recommended, even if a coarser run hadn't overflowed.
 - All the precisions share their integer bits, so the cheapest has the fewest fractional bits.
+  `--trim` only shortens the word of the one that's been chosen.
+- The trimmed word has the fewest integer bits, 0 or more, that hold the recommended run's own rounded
+  positions and momenta. Other runs, such as the reference, may need more.
 - The rounded start is always compared, even if it doesn't fit its word, so a run can both depart
   and overflow at step 0. A later step that overflows isn't compared.
 - A run that overflows stays at its last good step, and is rewound from there. Its digits are shown
