@@ -79,6 +79,15 @@ pub fn State.check_range(self, word: Word) {
   }
 }
 
+// Returns how many bits the largest component of a position or a momentum takes.
+pub fn State.bit_length(self) -> Size { max(longest(@positions), longest(@momenta)) }
+
+fn longest(vectors: [Vector]) -> Size {
+  var bits = 0
+  for vector in vectors { bits = max(bits, vector.bit_length()) }
+  bits
+}
+
 pub spec fn State.has_momentum_of(self, other: State) -> Bool {
   every axis: Axis {
     total_along(@momenta, axis) == total_along(other.momenta, axis)
@@ -111,7 +120,7 @@ pub fn Leapfrog.step(self, state: State, direction: Direction) -> State {
   @half_drift(kicked, direction)
 }
 
-fn Leapfrog.half_drift(self, state: State, direction: Direction) -> State {
+pub fn Leapfrog.half_drift(self, state: State, direction: Direction) -> State {
   claim if succeeds { result.is_in_range(@word) and result.has_momentum_of(state) }
   claim if direction is :forward and state.is_in_range(@word) and succeeds {
     @drifts_to(state, result)

@@ -187,3 +187,19 @@ pub fn Run.rewound(self) -> State {
 
   state
 }
+
+// Returns the run's word, without the integer bits that it never used.
+pub fn Run.trimmed_word(self) -> Word {
+  require @overflow is none
+
+  // A run doesn't store its past, so its states are worked out again.
+  var state = @start, used = @start.bit_length()
+  for _ in 0..@steps {
+    // A star that turns around is furthest out halfway through a step, and can overflow there.
+    halfway = @leapfrog.half_drift(state, :forward) catch _ { panic("a step couldn't be repeated") }
+    state = @leapfrog.step(state, :forward) catch _ { panic("a step couldn't be repeated") }
+    used = max(used, max(halfway.bit_length(), state.bit_length()))
+  }
+
+  Word { ..@word(), integer_bits: max(used - @word().fraction_bits, 0) }
+}

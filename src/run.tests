@@ -53,3 +53,36 @@ test "any run keeps its momentum, and rewinds to its start" (
   expect total(run.state.momenta) == total(run.start.momenta)
   expect run.rewound() == run.start
 }
+
+test "a trimmed word holds sizes under a power of two, in any component and either direction" {
+  (size, integer_bits) =
+    each(("0", 0), ("0.25", 0), ("0.9375", 0), ("1", 1), ("3.9375", 2), ("3.99", 3), ("4", 3))
+  var cells: List<Text> = List.filled(6, "0")
+  cells[each(0..6)] = "{each("", "-")}{size}"
+  run = Run(cluster(["1, 0,0,0, 0,0,0", "1,{cells.join(",")}"]), physics(dt: "1"), eight_bits)
+  expect run.trimmed_word() == Word { ..eight_bits, integer_bits }
+}
+
+test "a trimmed word holds a position that's only reached halfway through a step" {
+  pair = cluster(["1, -0.75,0,0, -0.5,0,0", "1, 0.75,0,0, 0.5,0,0"])
+  laws = Physics { ..physics(dt: "1"), gravity: Fraction.whole(4) }
+  run = run_for(1, pair, laws, eight_bits)
+  expect run.state.positions == run.start.positions
+  expect run_for(1, pair, laws, Word { ..eight_bits, integer_bits: 0 }).overflow?.step == 1
+  expect run.trimmed_word().integer_bits == 1
+}
+
+test "any run ends the same in its trimmed word, and overflows in a shorter one" (
+  small: SmallCluster,
+  bits: u8,
+) {
+  (stars, laws) = (small_cluster(small), physics(dt: "0.3", softening: "0.1"))
+  run = run_for(12, stars, laws, Word { integer_bits: 32, fraction_bits: Int(bits) })
+  word = run.trimmed_word()
+  again = run_for(12, stars, laws, word)
+  expect again.overflow is none and again.state == run.state
+  if word.integer_bits > 0 {
+    shorter = Word { ..word, integer_bits: word.integer_bits - 1 }
+    expect run_for(12, stars, laws, shorter).overflow is not none
+  }
+}

@@ -36,6 +36,11 @@ pub fn Vector.shifted(self, bits: Size) -> Vector {
   Vector { x: @x.shl(bits), y: @y.shl(bits), z: @z.shl(bits) }
 }
 
+// Returns how many bits the largest component takes, apart from its sign.
+pub fn Vector.bit_length(self) -> Size {
+  max(@x.magnitude.bit_length(), max(@y.magnitude.bit_length(), @z.magnitude.bit_length()))
+}
+
 pub fn Vector.length_squared(self) -> Integer {
   claim result.value() == @dot(self)
 
