@@ -24,6 +24,7 @@ data Options {
   softening: NonNegative = Fraction.whole(0),  // the Plummer softening length
   gravity: NonNegative = Fraction.whole(1),  // the gravitational constant
   nudge: Positive?,  // test for instability, by moving star 1 this far in a twin of the finest run
+  trim: Bool,  // recommend only the integer bits that are needed
   final_stars: Bool,  // also print the stars at the end of the finest run
 } where leaves_room_to_grow(nudge, tolerance), "--nudge must be at most a millionth of --tolerance"
 
@@ -62,7 +63,7 @@ fn Options.plan(self, take cluster: List<Star>) -> Plan {
 
 fn Options.answer(self, take cluster: List<Star>) -> (Text, Exit) {
   study = Study.conduct(@plan(cluster))
-  var text = report.render(study)
+  var text = report.render(study, @trim)
   if @nudge is some(nudge) {
     text += "\n{report.twin_section(study, Experiment.conduct(study, nudge))}"
   }
@@ -78,7 +79,7 @@ pub proof fn nudge_changes_nothing_else(options: Options, cluster: List<Star>) {
       and options.answer(cluster) returns (text, exit)
       and plain.answer(cluster) returns (plain_text, plain_exit)
       and Study.conduct(plain.plan(cluster)) returns study
-      and report.render(study) returns before
+      and report.render(study, options.trim) returns before
       and Experiment.conduct(study, nudge) returns experiment
       and report.twin_section(study, experiment) returns section {
     exit == plain_exit

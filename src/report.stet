@@ -9,7 +9,7 @@ import ./study { Plan, Study }
 import ./trial { Trial }
 import ./verdict { Growth, Verdict, has_small_rounding, keeps_energy }
 
-pub fn render(study: Study) -> Text {
+pub fn render(study: Study, trim: Bool) -> Text {
   // The report says that the runs were taken backward, so they have to be.
   claim Study.rewinds_exactly(study) returned true
 
@@ -23,7 +23,7 @@ pub fn render(study: Study) -> Text {
     precision_table(study),
     timeline(study),
     reversal(study),
-    recommendation(study),
+    recommendation(study, trim),
   ].join("\n")
 }
 
@@ -102,7 +102,7 @@ fn reversal(study: Study) -> Text {
   "Each run was then taken backward, which restored every starting bit.\n"
 }
 
-fn recommendation(study: Study) -> Text {
+fn recommendation(study: Study, trim: Bool) -> Text {
   // The study's choice is the one that's named, whatever the check run finds.
   claim if study.recommended() is some(run) {
     result.starts_with("Recommended: {run.word().fraction_bits.with_commas()} ")
@@ -118,10 +118,8 @@ fn recommendation(study: Study) -> Text {
     return "Nothing is recommended, because the reference overflows. Try {remedy}.\n"
   }
 
-  word = run.word()
-  bits = word.fraction_bits.with_noun("fractional bit", "fractional bits")
-  var text = "Recommended: {bits}, with a word length of {word.length().with_commas()}.\n"
-  if word == study.reference.word() {
+  var text = "{recommended_line(run, trim)}\n"
+  if run.word() == study.reference.word() {
     text += "That's the reference itself, which nothing has checked. Add a finer precision.\n"
   } else if check_run_warning(study) is some(warning) {
     text += warning
@@ -130,6 +128,16 @@ fn recommendation(study: Study) -> Text {
   }
 
   text
+}
+
+fn recommended_line(run: Run, trim: Bool) -> Text {
+  word = if trim { run.trimmed_word() } else { run.word() }
+  var bits = word.fraction_bits.with_noun("fractional bit", "fractional bits")
+  if trim {
+    bits += " and {word.integer_bits.with_noun("integer bit", "integer bits")}"
+  }
+
+  "Recommended: {bits}, with a word length of {word.length().with_commas()}."
 }
 
 fn check_run_warning(study: Study) -> Text? {
