@@ -15,8 +15,9 @@ from collections import Counter, namedtuple
 from decimal import Context, Decimal
 from fractions import Fraction
 
-# The (positions, momenta) at the start and after each step, and any overflow's step and cause.
-Run = namedtuple("Run", "bits history overflow_step cause")
+# The (positions, momenta) at the start and after each step, the positions halfway through each, and
+# any overflow's step and cause.
+Run = namedtuple("Run", "bits history halfway overflow_step cause")
 
 # The cases have to bring up a line that matches each of these, or they'd leave it unchecked.
 OUTCOMES = [
@@ -50,6 +51,9 @@ OUTCOMES = [
     "No sign of instability: 1 doubling ",
     "No sign of instability: 9 doublings",
     "The whole run may need",
+    "and 0 integer bits,",
+    "and 1 integer bit,",
+    "and [2-9] integer bits,",
 ]
 
 
@@ -101,18 +105,19 @@ def simulate_once(stars, settings, bits, steps):
 
     positions = [[rounded(x) for x in star[1:4]] for star in stars]
     momenta = [[rounded(star[0] * v) for v in star[4:]] for star in stars]
-    history, step = [(positions, momenta)], 0
+    history, halfway, step = [(positions, momenta)], [], 0
     try:
         stored("position", positions)
         stored("momentum", momenta)
         for step in range(1, steps + 1):
             positions = drift(positions, momenta)
+            halfway += positions
             momenta = [kicked(star, positions, p) for star, p in enumerate(momenta)]
             positions = drift(positions, stored("momentum", momenta))
             history.append((positions, momenta))
     except Overflow as cause:
-        return Run(bits, history, step, str(cause))
-    return Run(bits, history, None, None)
+        return Run(bits, history, halfway, step, str(cause))
+    return Run(bits, history, halfway, None, None)
 
 
 def squared_errors(run, reference):
@@ -348,8 +353,22 @@ def check_final_stars(report, stars, state, bits):
         assert shown[3:] == [round(p / star[0], places) for p in momentum], line
 
 
-def check(stars, precisions, options, ran):
-    """Checks a report against the model, and returns the kinds of outcome that were in it."""
+def trimmed_line(run):
+    vectors = [vector for positions, momenta in run.history for vector in positions + momenta]
+    largest = max(abs(part) for vector in vectors + run.halfway for part in vector)
+    needed = next(n for n in itertools.count() if largest < 2**n)
+    bits = f"{counted(run.bits, 'fractional bit')} and {counted(needed, 'integer bit')}"
+    return f"Recommended: {bits}, with a word length of {1 + needed + run.bits}."
+
+
+def check_trimmed(trimmed, ran, best):
+    expected = re.sub("Recommended: .*", trimmed_line(best), ran.stdout) if best else ran.stdout
+    assert trimmed.stdout == expected, f"--trim gives:\n{trimmed.stdout}\nand not:\n{expected}"
+    assert (trimmed.returncode, trimmed.stderr) == (ran.returncode, "")
+
+
+def check(stars, precisions, options, ran, trimmed):
+    """Checks a report, without and with --trim, and returns the kinds of outcome that were in it."""
     *coarser, finest = precisions
     reference = simulate(stars, options, finest, options["steps"])
     trials = [simulate(stars, options, bits, len(reference.history) - 1) for bits in coarser]
@@ -359,6 +378,8 @@ def check(stars, precisions, options, ran):
     assert lines == expected, "the model's report is:\n" + "\n".join(expected)
     assert (ran.returncode, ran.stderr) == (1 if reference.cause else 0, "")
     check_final_stars(ran.stdout, stars, reference.history[-1], finest)
+    check_trimmed(trimmed, ran, recommended(trials, reference, options))
+    lines += re.findall("Recommended: .*", trimmed.stdout)
     return [outcome for outcome in OUTCOMES if any(re.search(outcome, line) for line in lines)]
 
 
@@ -438,6 +459,24 @@ def unstable_case(rng):
     return [row.split(",") for row in rows.split()], precisions, options
 
 
+def turning_case(rng):
+    """Two stars that part and turn back may only reach 1 halfway through a step."""
+    axis, place, rows = rng.randrange(3), rng.choice(["0.7", "0.75", "0.8"]), []
+    for sign in "-", "":
+        row = ["1"] + ["0"] * 6
+        row[1 + axis], row[4 + axis] = sign + place, sign + "0.5"
+        rows.append(row)
+    options = {
+        "dt": "1",
+        "steps": rng.randint(1, 2),
+        "tolerance": "0.01",
+        "integer-bits": 15,
+        "softening": "0",
+        "gravity": rng.choice(["3", "4"]),
+    }
+    return rows, sorted(rng.sample([2, 8, 16, 32], 2)), options
+
+
 def try_case(make_case, rng):
     """Tries a case as it's made, and then with a nudge, if its tolerance allows one."""
     rows, precisions, options = make_case(rng)
@@ -454,8 +493,10 @@ def try_command(rows, precisions, options, rng):
     command += [f"--{name}={value}" for name, value in options.items()]
     table = "mass,x,y,z,vx,vy,vz\n" + "\n".join(",".join(row) for row in rows)
     ran = subprocess.run(command, input=table, capture_output=True, text=True)
+    trimmed = subprocess.run(command + ["--trim"], input=table, capture_output=True, text=True)
+    stars = [[Fraction(cell) for cell in row] for row in rows]
     try:
-        return check([[Fraction(cell) for cell in row] for row in rows], precisions, options, ran)
+        return check(stars, precisions, options, ran, trimmed)
     except Exception:
         print(" ".join(command), table, ran.stdout, ran.stderr, sep="\n")
         raise
@@ -467,5 +508,7 @@ for seed in range(300):
         seen.update(try_case(make_case, random.Random(seed)))
 for seed in range(60):
     seen.update(try_case(unstable_case, random.Random(seed)))
+for seed in range(20):
+    seen.update(try_case(turning_case, random.Random(seed)))
 assert len(seen) == len(OUTCOMES), f"these never came up: {set(OUTCOMES) - set(seen)}"
 print(seen)

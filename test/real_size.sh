@@ -29,6 +29,11 @@ printf 'mass,x,y,z,vx,vy,vz\n1e5000,0,0,0,0,0,0\n1e-5000,1e5000,0,0,0,-1e5000,0\
   --tolerance 1e-5000 --final-stars > out
 expect_text 'restored every starting bit'
 
+# The light star starts at 1e5000, which is between 2^16,609 and 2^16,610.
+"$PROGRAM" extreme.csv --bits 0,64 --integer-bits 4294967295 --dt 1e-5000 --steps 3 \
+  --tolerance 1e-5000 --trim > out
+expect_text 'and 16,610 integer bits'
+
 # With a nudge, each pair of these scattered stars adds a different fraction to the energy.
 awk 'BEGIN {
   print "mass,x,y,z,vx,vy,vz"
