@@ -6,7 +6,7 @@
 import ./fraction { Fraction }
 import ./gravity { Gravity }
 import ./vector { Axis, Vector, total_along }
-import ./word { Overflow, Word }
+import ./word { Bits, Overflow, Word }
 
 // Momenta are kept in place of velocities, since stars of different masses couldn't trade exactly
 // equal momentum in whole units of velocity.
@@ -80,11 +80,22 @@ pub fn State.check_range(self, word: Word) {
 }
 
 // Returns how many bits the largest component of a position or a momentum takes.
-pub fn State.bit_length(self) -> Size { max(longest(@positions), longest(@momenta)) }
+pub fn State.bit_length(self) -> Size {
+  claim every word: Word { @is_in_range(word) == (result < word.length()) }
+
+  max(longest(@positions), longest(@momenta))
+}
 
 fn longest(vectors: [Vector]) -> Size {
+  claim every word: Word { all_in_range(vectors, word) == (result < word.length()) }
+
   var bits = 0
-  for vector in vectors { bits = max(bits, vector.bit_length()) }
+  for at, vector in vectors {
+    invariant every word: Word { all_in_range(vectors[..at], word) == (bits < word.length()) }
+
+    bits = max(bits, vector.bit_length())
+  }
+
   bits
 }
 
@@ -226,7 +237,47 @@ pub spec fn Leapfrog.steps_to(self, before: State, after: State) -> Bool {
   }
 }
 
-spec fn Leapfrog.drifts_to(self, before: State, after: State) -> Bool {
+pub spec fn Leapfrog.with_integer_bits(self, integer_bits: Bits) -> Leapfrog {
+  Leapfrog { ..self, word: Word { ..@word, integer_bits } }
+}
+
+// The integer bits don't change where a step leads, but only whether it overflows.
+pub proof fn Leapfrog.step_only_needs_room(
+  self,
+  integer_bits: Bits,
+  before: State,
+  halfway: State,
+  after: State,
+) {
+  require @steps_to(before, after), @drifts_to(before, halfway)
+
+  spec other = @with_integer_bits(integer_bits)
+  claim other.steps_to(before, after)
+    == (before.is_in_range(other.word)
+      and halfway.is_in_range(other.word)
+      and after.is_in_range(other.word))
+
+  kicked = State { positions: halfway.positions, momenta: after.momenta }
+  prove every drifted: State {
+    if @drifts_to(before, drifted) or other.drifts_to(before, drifted) { drifted == halfway }
+  } by {
+    sums_agree(
+      drifted.positions,
+      halfway.positions,
+      before.positions,
+      @displacements(before.momenta),
+    )
+  }
+
+  prove @kicks_to(halfway, kicked) and @drifts_to(kicked, after)
+  prove other.drifts_to(before, halfway)
+    == (before.is_in_range(other.word) and halfway.is_in_range(other.word))
+  prove if halfway.is_in_range(other.word) and after.is_in_range(other.word) {
+    other.kicks_to(halfway, kicked) and other.drifts_to(kicked, after)
+  }
+}
+
+pub spec fn Leapfrog.drifts_to(self, before: State, after: State) -> Bool {
   before.is_in_range(@word)
     and after.is_in_range(@word)
     and after.momenta == before.momenta

@@ -88,6 +88,19 @@ pub proof fn nudge_changes_nothing_else(options: Options, cluster: List<Star>) {
   }
 }
 
+// Trimming changes no section that follows the recommendation, or the exit code.
+pub proof fn trim_changes_nothing_else(options: Options, cluster: List<Star>) {
+  claim if Options { ..options, trim: true }.answer(cluster) returns (text, exit)
+      and Options { ..options, trim: false }.answer(cluster) returns (plain_text, plain_exit)
+      and Study.conduct(options.plan(cluster)) returns study
+      and report.render(study, true) returns trimmed
+      and report.render(study, false) returns plain {
+    exit == plain_exit
+      and plain_text.starts_with(plain)
+      and text.bytes == trimmed.bytes + plain_text.bytes[plain.size..]
+  }
+}
+
 fn complain(exit: Exit, message: Str) -> u8 {
   io.report(exit.code, "starbits: {system.unquoted_line(message)}")
 }

@@ -18,13 +18,24 @@ pub fn render(study: Study, trim: Bool) -> Text {
     result.ends_with("departs from it {at_step(study.plan, step)}. Add a finer precision.\n")
   }
 
-  [
-    heading(study.plan),
-    precision_table(study),
-    timeline(study),
-    reversal(study),
-    recommendation(study, trim),
-  ].join("\n")
+  "{measurements(study)}\n{recommendation(study, trim)}"
+}
+
+// Trimming replaces the "Recommended" line, if there is one, and changes no other byte.
+pub proof fn trim_changes_one_line(study: Study) {
+  claim if render(study, true) returns trimmed and render(study, false) returns plain {
+    if study.recommended() is some(run) {
+      (before, after) = (measurements(study), warning(study, run))
+      trimmed == "{before}\n{recommended_line(run, true)}\n{after}"
+        and plain == "{before}\n{recommended_line(run, false)}\n{after}"
+    } else {
+      trimmed == plain
+    }
+  }
+}
+
+fn measurements(study: Study) -> Text {
+  [heading(study.plan), precision_table(study), timeline(study), reversal(study)].join("\n")
 }
 
 fn heading(plan: Plan) -> Text {
@@ -118,16 +129,7 @@ fn recommendation(study: Study, trim: Bool) -> Text {
     return "Nothing is recommended, because the reference overflows. Try {remedy}.\n"
   }
 
-  var text = "{recommended_line(run, trim)}\n"
-  if run.word() == study.reference.word() {
-    text += "That's the reference itself, which nothing has checked. Add a finer precision.\n"
-  } else if check_run_warning(study) is some(warning) {
-    text += warning
-  } else if study.plan.has_coarse_reference() {
-    text += "The reference's own rounding might exceed the tolerance. Add a finer precision.\n"
-  }
-
-  text
+  "{recommended_line(run, trim)}\n{warning(study, run)}"
 }
 
 fn recommended_line(run: Run, trim: Bool) -> Text {
@@ -138,6 +140,18 @@ fn recommended_line(run: Run, trim: Bool) -> Text {
   }
 
   "Recommended: {bits}, with a word length of {word.length().with_commas()}."
+}
+
+fn warning(study: Study, recommended: Run) -> Text {
+  if recommended.word() == study.reference.word() {
+    "That's the reference itself, which nothing has checked. Add a finer precision.\n"
+  } else if check_run_warning(study) is some(text) {
+    text
+  } else if study.plan.has_coarse_reference() {
+    "The reference's own rounding might exceed the tolerance. Add a finer precision.\n"
+  } else {
+    ""
+  }
 }
 
 fn check_run_warning(study: Study) -> Text? {

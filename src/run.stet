@@ -4,7 +4,7 @@ import ./fraction { Fraction }
 import ./leapfrog { Leapfrog, Physics, State }
 import ./stars { Star }
 import ./vector { Vector }
-import ./word { Overflow, Word }
+import ./word { Bits, Overflow, Word }
 
 // Step 0 means that the start itself didn't fit.
 pub data Stop { step: Size, cause: Overflow }
@@ -191,15 +191,41 @@ pub fn Run.rewound(self) -> State {
 // Returns the run's word, without the integer bits that it never used.
 pub fn Run.trimmed_word(self) -> Word {
   require @overflow is none
+  claim result.fraction_bits == @word().fraction_bits and result.length() <= @word().length()
+
+  // The run would take the very same steps with these integer bits or more, and not with fewer.
+  claim every bits: Bits { @repeats_with(bits, @steps) == (bits >= result.integer_bits) }
 
   // A run doesn't store its past, so its states are worked out again.
   var state = @start, used = @start.bit_length()
-  for _ in 0..@steps {
+  for step in 0..@steps {
+    invariant state == @history[step] and used < @word().length()
+    invariant every bits: Bits {
+      @repeats_with(bits, step) == (used <= bits + @word().fraction_bits)
+    }
+
     // A star that turns around is furthest out halfway through a step, and can overflow there.
     halfway = @leapfrog.half_drift(state, :forward) catch _ { panic("a step couldn't be repeated") }
     state = @leapfrog.step(state, :forward) catch _ { panic("a step couldn't be repeated") }
+    prove every bits: Bits {
+      @repeats_with(bits, step + 1)
+        == (max(used, max(halfway.bit_length(), state.bit_length()))
+          <= bits + @word().fraction_bits)
+    } by {
+      @leapfrog.step_only_needs_room(bits, @history[step], halfway, state)
+    }
+
     used = max(used, max(halfway.bit_length(), state.bit_length()))
   }
 
   Word { ..@word(), integer_bits: max(used - @word().fraction_bits, 0) }
+}
+
+// Whether the start and the first `count` steps would be just the same with these integer bits, and
+// nothing would overflow on the way.
+spec fn Run.repeats_with(self, integer_bits: Bits, count: Int) -> Bool {
+  other = @leapfrog.with_integer_bits(integer_bits)
+  count <= @steps
+    and @start.is_in_range(other.word)
+    and every step in 0..count { other.steps_to(@history[step], @history[step + 1]) }
 }

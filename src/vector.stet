@@ -38,7 +38,26 @@ pub fn Vector.shifted(self, bits: Size) -> Vector {
 
 // Returns how many bits the largest component takes, apart from its sign.
 pub fn Vector.bit_length(self) -> Size {
+  claim every bits: Int {
+    if bits >= 0 {
+      (result <= bits) == every axis: Axis { @along(axis).abs() < big.power(2, bits) }
+    }
+  } by {
+    length_bounds_size(@x, bits)
+    length_bounds_size(@y, bits)
+    length_bounds_size(@z, bits)
+  }
+
   max(@x.magnitude.bit_length(), max(@y.magnitude.bit_length(), @z.magnitude.bit_length()))
+}
+
+proof fn length_bounds_size(n: Integer, bits: Int) {
+  require bits >= 0
+  claim (n.magnitude.bit_length() <= bits) == (n.value().abs() < big.power(2, bits))
+
+  length = n.magnitude.bit_length()
+  big.power_of_two_is_monotonic(min(length, bits), bits)
+  big.power_of_two_is_monotonic(bits, max(length - 1, bits))
 }
 
 pub fn Vector.length_squared(self) -> Integer {
