@@ -269,7 +269,6 @@ pub proof fn Leapfrog.step_only_needs_room(
     )
   }
 
-  prove @kicks_to(halfway, kicked) and @drifts_to(kicked, after)
   prove other.drifts_to(before, halfway)
     == (before.is_in_range(other.word) and halfway.is_in_range(other.word))
   prove if halfway.is_in_range(other.word) and after.is_in_range(other.word) {

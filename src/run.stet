@@ -207,15 +207,12 @@ pub fn Run.trimmed_word(self) -> Word {
     // A star that turns around is furthest out halfway through a step, and can overflow there.
     halfway = @leapfrog.half_drift(state, :forward) catch _ { panic("a step couldn't be repeated") }
     state = @leapfrog.step(state, :forward) catch _ { panic("a step couldn't be repeated") }
+    used = max(used, max(halfway.bit_length(), state.bit_length()))
     prove every bits: Bits {
-      @repeats_with(bits, step + 1)
-        == (max(used, max(halfway.bit_length(), state.bit_length()))
-          <= bits + @word().fraction_bits)
+      @repeats_with(bits, step + 1) == (used <= bits + @word().fraction_bits)
     } by {
       @leapfrog.step_only_needs_room(bits, @history[step], halfway, state)
     }
-
-    used = max(used, max(halfway.bit_length(), state.bit_length()))
   }
 
   Word { ..@word(), integer_bits: max(used - @word().fraction_bits, 0) }

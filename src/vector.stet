@@ -56,7 +56,6 @@ proof fn length_bounds_size(n: Integer, bits: Int) {
   claim (n.magnitude.bit_length() <= bits) == (n.value().abs() < big.power(2, bits))
 
   length = n.magnitude.bit_length()
-  big.power_of_two_is_monotonic(min(length, bits), bits)
   big.power_of_two_is_monotonic(bits, max(length - 1, bits))
 }
 
