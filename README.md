@@ -51,6 +51,7 @@ Numbers such as `0.1` and `6.674e-11` are read exactly.
 | `--softening` | The Plummer softening length, ε | 0 |
 | `--gravity` | The gravitational constant, G | 1 |
 | `--nudge` | Also test for instability, by moving star 1 this far. It's positive, and at most a millionth of the tolerance | |
+| `--trim` | Recommend only the integer bits that are needed | |
 | `--final-stars` | Also print the reference's last positions and velocities | |
 
 It exits with 0 if it recommends a precision, 1 if it can't because the reference overflowed, 2 for
@@ -69,6 +70,28 @@ just rounding. Run the same command on examples/binary.csv to see that, or add `
 
 All the runs share one `--dt`, so their errors leave out the one that the step's size causes.
 Fixed point works best in units that keep masses, lengths and speeds near 1.
+
+## Trimming the word
+With `--trim`, the "Recommended" line leaves out the integer bits that its run never used. This
+binary is otherwise given a word of 40:
+
+    tmp/main examples/binary.csv --bits 16,24,32,64 \
+      --dt 0.01 --steps 2000 --tolerance 0.001 --trim
+
+```text
+Recommended: 24 fractional bits and 1 integer bit, with a word length of 26.
+```
+
+Those are the fewest that hold each component of that run's positions and momenta, at the start and
+after every step. A position halfway through a step counts too, since it could overflow. N integer
+bits hold a size under 2^N, so 4 and −4 both need 3.
+
+The figure is only for these stars, these steps and that precision, and has no margin. A longer run
+may need more. So may another precision, even the reference, if you lower `--integer-bits` to it.
+
+Every run still uses `--integer-bits`, and the first table shows the untrimmed words. Trimming costs
+one more pass forward at the recommended precision. That adds about 10% to the time with five or six
+precisions, and up to about 50% with two.
 
 ## The check run
 Errors and digits are measured against the reference, and not the true motion. If it rounds away
@@ -211,6 +234,11 @@ Proved:
   given the first reason that applies.
 - The doublings are counted exactly, and the verdict that's worked out is then unstable just when
   there are 10 or more.
+- The trimmed word that's worked out has its run's fractional bits, and is never longer than the
+  untrimmed one. The run would take the very same steps in it with no overflow, and couldn't with
+  fewer integer bits.
+- `--trim` only replaces the "Recommended" line, which names the same fractional bits. It changes no
+  other byte of the report, nor whether the exit code that's chosen is 0 or 1.
 
 Checked each time the program runs:
 - The library's integer square root isn't proved, so each one in a step or an energy is checked, and
@@ -228,10 +256,12 @@ Only tested:
   when there are several, the other warnings, the final stars and the exit code.
 - Which nudges are refused, that a valid one never panics, the estimate of bits, and writing the
   twin's table and the line that gives the doublings.
+- That `--trim` never panics, and writing the trimmed integer bits and length in their line.
 - That a final velocity, as it's printed, gives back the very momentum that's stored.
 - That a reference is called coarse whenever its rounding does pass the tolerance: against a far
   finer run, in clusters whose gravity is too weak to magnify an error.
 
-test/model.py works out 960 random cases in exact fractions, and again with a nudge wherever the
+test/model.py works out 980 random cases in exact fractions, and again with a nudge wherever the
 tolerance allows one. It writes its own report for each. The built program's has to match it word for
-word, its final positions bit for bit, and its final velocities digit for digit.
+word, its final positions bit for bit, and its final velocities digit for digit. Each is also run
+with `--trim`.
