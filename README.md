@@ -167,6 +167,9 @@ rate would bring between its departure and the last step.
 Its limits:
 - One nudge can miss an instability. It moves one star in one direction, and the run may be too short
   for 10 doublings: even `--steps 0` can give "No sign of instability". That doesn't mean stable.
+- A run can also be too long, since growth in the first tenth of the span isn't counted.
+- Stable stars can be called "Unstable" after one close pass, or if `--dt` is too long, so try a
+  shorter one too. The energy change can miss a long step if the whole cluster is moving fast.
 - The bits are only estimated, since the rate needn't hold. Add them to `--bits`, with a much finer
   reference, and run again.
 - The energy is only worked out at the rows, so a change that comes and goes between them isn't seen.
@@ -189,77 +192,84 @@ every precision solves the same problem, and ε² is rounded up to twice the fra
 backward subtracts the same amounts.
 
 ## What's proved, and what's tested
-The proofs start from the stars and options once they've been read, and most stop at the numbers
-that the report is written from. They cover every run that ends without a panic and has enough
-memory, and rely on the claims of Stet's big-integer library.
+The proofs are about the numbers that the program works out. Reading your input and printing those
+numbers are only tested, except where a rule below says otherwise. The proofs suppose that the program
+finishes, without crashing or running out of memory, and they rely on Stet's big-integer library.
 
-Proved:
+They compare rounded runs with each other. None says that a run is close to the true motion, or that
+a cluster called "Unstable" really is.
+
+### Proved
+The simulation:
 - Running forward and then backward restores every starting bit, and can't overflow on the way back.
+- A valid `--bits` list is accepted. Each precision in it gets a run, and no other does.
 - Every run solves the same problem. It has your masses, G and dt exactly and your ε² rounded up,
   and starts from your positions and momenta, rounded to the nearest.
-- A valid list of precisions is accepted. Each one in it gets a run, and no other does.
 - A step makes the three updates above, rounded as they say.
 - Each pair of stars exchanges exactly one impulse in a step. One star gains exactly what the other
-  loses, and total momentum stays what it was once the start had been rounded.
-- A run is only marked as overflowed if, at the step that's recorded, the position or momentum
-  that's named really doesn't fit, or the two stars are in one place, with some gravity and no
-  softening. That step is one you asked for.
+  loses, so total momentum never changes from its rounded start.
+- A run only overflows if the position or momentum that's named really doesn't fit, at the step
+  that's named, or if the two stars are in one place, with some gravity and no softening.
+
+The recommendation:
 - The recommended run took every step, and its positions and momenta always fitted its word.
-- The step that's recorded as a departure is the first at which a star was beyond the tolerance. The
-  recommended run has no such step, or is the reference.
-- Every run with a shorter word overflowed or departed. Something is recommended unless the
+- A run's departure is the first step at which a star was beyond the tolerance from the reference.
+  The recommended run never departed, though it may be the reference itself.
+- Every run with fewer fractional bits overflowed or departed. Something is recommended unless the
   reference overflows.
-- There's a check run just when a precision cheaper than the reference is recommended. It solves the
-  same problem, with 64 more fractional bits than the reference and the same integer bits. It finds
-  the first step at which the recommended run was beyond the tolerance from it. If there's none, it
-  takes every step, unless it overflows.
-- If the check run finds such a step, the report gives it. Whatever it finds, the "Recommended" line
-  names the precision that was chosen without it.
-- A run's worst error is exactly the largest of any star at any step that it took. So is each entry
-  behind the table of digits over time, up to its own step, and an entry is left out just when the
-  run had overflowed by then.
+- There's a check run, with 64 more fractional bits than the reference and the same integer bits,
+  just when a precision cheaper than the reference is recommended. It never changes that choice.
+- If the recommended run departs from the check run, the report prints the first step at which it
+  did. Otherwise the check run takes every step, unless it overflows.
+
+Errors and digits:
+- A run's worst error is exactly the largest of any star at any step that it took.
+- Each row of the table of digits over time goes by the worst error up to its step. A run has no
+  digits there just when it had overflowed by then.
 - A decimal place counts as surviving just when no star, at any step so far, was off by more than
   half a unit in it.
-- The number of places that's worked out for a final velocity is enough, at any mass, for the
-  momentum's last bit to change the last of them. Printing it to those places is only tested.
-- A nudge only adds its section. It changes no other byte of the report, nor whether the exit code
-  that's chosen is 0 or 1.
+- A final velocity is allowed enough decimal places to show the last bit of its momentum, at any mass.
+
+With `--nudge`:
+- It only adds its section. The rest of the printed report stays the same, and so does the choice
+  between exit codes 0 and 1.
 - The twin starts from your stars with just that nudge, and each finer copy solves the same problem
-  as its run, with 64 more fractional bits. The span ends at the twin's first step beyond the
-  tolerance, or else the last. The four runs take every step of it, or stop at the first overflow.
+  as its run, with 64 more fractional bits.
+- The span ends at the twin's first step beyond the tolerance, or else at the last step. All four runs
+  take every step of it, unless one overflows.
 - Each row's separation and rounding are exactly the largest of any star up to its step. Its energy
-  change is above 0.01 just when the exact one is, though the program works with bounds on it.
-- You're told "Unstable" or "No sign of instability" just when no run overflowed and, in every row,
-  rounding is under a tenth of the separation and the energy change is at most 0.01. Otherwise you're
-  given the first reason that applies.
-- The doublings are counted exactly, and the verdict that's worked out is then unstable just when
-  there are 10 or more.
-- The trimmed word that's worked out has its run's fractional bits, and is never longer than the
-  untrimmed one. The run would take the very same steps in it with no overflow, and couldn't with
-  fewer integer bits.
-- `--trim` only replaces the "Recommended" line, which names the same fractional bits. It changes no
-  other byte of the report, nor whether the exit code that's chosen is 0 or 1.
+  change counts as above 0.01 just when the exact change is.
+- The report prints "Undecided", with the first reason that applies, just when one of the four runs
+  overflows in the span, or some row's rounding is a tenth of its separation or more, or some row's
+  energy change is above 0.01.
+- Otherwise the doublings are counted exactly, and 10 or more count as unstable. That the report then
+  prints the right one of "Unstable" and "No sign of instability" is only tested.
 
-Checked each time the program runs:
-- The library's integer square root isn't proved, so each one in a step or an energy is checked, and
-  a wrong one would panic.
-- The bounds on an energy change are tightened until both give the same two digits.
-- It takes every run back to its start before it reports, and would panic if one didn't get there.
-  It's proved that the report asks for this, that the parallel loop yields every run's start, that
-  each of its passes really rewinds its run, and that this takes as many steps backward as the run
-  took forward. The check run and the nudge's runs aren't rewound.
+With `--trim`:
+- The trimmed word has its run's fractional bits, and is never longer than the untrimmed one. That
+  run would take the very same steps in it with no overflow, and couldn't with fewer integer bits.
+- Only the printed "Recommended" line changes, and it names the same fractional bits. The choice
+  between exit codes 0 and 1 stays the same.
 
-Only tested:
+### Checked each time the program runs
+- Each square root in a step or an energy is checked, since the library's isn't proved. A wrong one
+  would stop the program.
+- An energy change is worked out between two bounds, which are tightened until both give the same two
+  digits.
+- Each run in `--bits` is taken back to its start before the report is printed, and the program would
+  stop if one didn't get there. It's proved that this skips no run and no step.
+
+### Only tested
+- That the program finishes without crashing.
 - That the updates amount to gravity: against steps worked by hand and a Kepler orbit.
-- Reading the stars and the options other than `--bits`, and passing them all to the study.
-- Writing the report: which number goes in which cell, which steps get a row, which cause is named
-  when there are several, the other warnings, the final stars and the exit code.
-- Which nudges are refused, that a valid one never panics, the estimate of bits, and writing the
-  twin's table and the line that gives the doublings.
-- That `--trim` never panics, and writing the trimmed integer bits and length in their line.
+- Reading the stars and the options other than `--bits`, refusing bad ones, and passing each to the
+  simulation.
+- Printing the report: its tables and which steps get a row, the word length and the trimmed integer
+  bits, the final stars, and which cause of an overflow is named when there are several.
+- Which exit code you get, the estimate of bits, and every warning except the check run's departure.
 - That a final velocity, as it's printed, gives back the very momentum that's stored.
-- That a reference is called coarse whenever its rounding does pass the tolerance: against a far
-  finer run, in clusters whose gravity is too weak to magnify an error.
+- That the rule for warning of the reference's own rounding catches a reference that's off by more
+  than the tolerance. That's only tried where gravity is too weak to magnify an error.
 
 test/model.py works out 980 random cases in exact fractions, and again with a nudge wherever the
 tolerance allows one. It writes its own report for each. The built program's has to match it word for
