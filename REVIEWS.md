@@ -1,5 +1,59 @@
 # Reviews
 
+## 2027-01-08, a second review, at fb3c0fa
+**One bug, of speed, on rare input. No wrong answer found.**
+
+### Bug: `--nudge` can take minutes when the energy comes back exactly to its start
+One star flies through a cube of 216 others, and at step 10 is as far past it as it began before it:
+
+    awk -v k=6 'BEGIN {
+      print "mass,x,y,z,vx,vy,vz"; print "1,-5,0.5,0.5,1,0,0"
+      for (n = 0; n < k^3; n++) print "1," n % k - (k - 1) / 2 "," int(n / k) % k "," int(n / k^2) ",0,0,0"
+    }' | tmp/main - --bits 16,32 --gravity 6.674e-11 --dt 1 --steps 10 --tolerance 0.01 --nudge 1e-8
+
+It should take seconds, since README says to expect two to three times as long as without the nudge.
+It took **129 s**, where `--steps 9` took 3 s and `--steps 11` took 5 s. With k=7 (344 stars) it took
+**947 s**, against 10 s for `--steps 9`, and 3 s without the nudge.
+
+The slow runs are those with a row, after step 0, whose energy change is exactly 0. Here that takes a
+symmetric path, and a pull that the reference rounds away: `--bits 16,64` takes 6 s.
+
+### What I tried
+- 1,700 clusters against a copy of test/model.py, widened for long numbers, with the nudge's section,
+  the final stars and `--trim`. Half had values at the edges of 64-bit words, and half had units of
+  length, mass and time from 1e-30 to 1e30. Every report matched.
+- About 40 odd command lines, odd file names, input that stalls for a minute in a pipe, and a closed
+  standard input or output.
+- SIGINT, SIGTERM and SIGHUP at eight moments of a run, a single core, and all the switches at
+  30,000 bits.
+- The estimate of bits, against real runs at each precision from 46 to 64.
+
+### For the owner to decide
+These follow the written rules, but could mislead. They go on from the eight in the review below, and
+give stars in the same way.
+
+9. **Heavy stars hide a step that's too long for a light one, so a stable orbit is "Unstable".** Run
+   `1e-6,1,0,0,0,0.3,0 1,0,0,0,0,0,0` with `--bits 32,128 --tolerance 0.001 --nudge 1e-20
+   --softening 0.1 --dt 0.05 --steps 1200`, and you're rightly told to shorten `--dt`. Add a distant
+   companion, `1,50,0,0,0,0.2,0`, and the energy change falls from 0.73 to 2.7e-5, and you're told
+   "Unstable: 32 doublings". With `--dt 0.002 --steps 30000` there are 3. Should each star's energy be
+   judged by itself?
+10. **The estimate of bits can be far too low after a coarse precision.** README's nudge example with
+    `--bits 8,128` says "about 47", but 47 bits depart halfway through, and stray by 2.8. From there up,
+    the first to stay within the tolerance is 59. Should there be an estimate when the precision
+    departed before the growth that was measured began?
+11. **The digits can be wrong with no warning, though the check run has seen it.** `1,0,0,0,0.0001,0,0`
+    with `--bits 8,14 --dt 0.1 --steps 600 --tolerance 0.1` gives 8 bits an error of 0 and "all" digits,
+    since the star stands still in both runs. `--bits 8,64` shows 6.0e-3 and 1 digit. That's within the
+    tolerance, so the check run says nothing. Should it warn when it finds fewer digits?
+12. **The final stars show places that didn't survive.** README's first example with `--bits 59,64
+    --final-stars` gives star 1's x as 0.2084206850636054035044. At 256 bits it's 0.2084184937…, so 5
+    of the 22 places are right. Should the report say how many to trust?
+13. **Ditto marks in an ignored column lose a star.** Under the header `name,mass,x,y,z,vx,vy,vz`, the
+    three rows `A,1,0,0,0,0,0,0 ",1,1,0,0,0,0,0 ",1,2,0,0,0,0,0` are read as two stars, since the marks
+    quote what's between them. That's valid CSV, and only the heading's count shows it. Should a cell
+    with a line break be refused?
+
 ## 2027-01-08, at c81cfb2
 **No bug found.**
 
