@@ -1,11 +1,7 @@
 # Notes
 
 ## Open questions
-- Should `--trim` count a position halfway through a step? Its ticket only names the start and the end
-  of each step. But a star that turns around can pass a power of two just at the halfway point, and
-  the word would then overflow, against rule 3. So it's counted, which changes the answer only there.
-  For example, masses of 1 at x = ±0.75 with vx = ±0.5, G = 4 and dt = 1 reach ±1 and are back at
-  ±0.75 after one step. They're given 1 integer bit, where the ticket's words give 0.
+None.
 
 ## Rules that must always hold
 1. Running forward and then backward restores every starting bit.
@@ -34,7 +30,8 @@
 - All the precisions share their integer bits, so the cheapest has the fewest fractional bits.
   `--trim` only shortens the word of the one that's been chosen.
 - The trimmed word has the fewest integer bits, 0 or more, that hold the recommended run's own rounded
-  positions and momenta. Other runs, such as the reference, may need more.
+  positions and momenta, including a position halfway through a step. Other runs, such as the
+  reference, may need more.
 - The rounded start is always compared, even if it doesn't fit its word, so a run can both depart
   and overflow at step 0. A later step that overflows isn't compared.
 - A run that overflows stays at its last good step, and is rewound from there. Its digits are shown
