@@ -7,6 +7,7 @@ It writes a report of its own, and the program's has to match it word for word.
 import functools
 import itertools
 import math
+import multiprocessing
 import os
 import random
 import re
@@ -502,13 +503,16 @@ def try_command(rows, precisions, options, rng):
         raise
 
 
-seen = Counter()
-for seed in range(300):
-    for make_case in (scattered_case, lined_up_case, faint_case):
-        seen.update(try_case(make_case, random.Random(seed)))
-for seed in range(60):
-    seen.update(try_case(unstable_case, random.Random(seed)))
-for seed in range(20):
-    seen.update(try_case(turning_case, random.Random(seed)))
-assert len(seen) == len(OUTCOMES), f"these never came up: {set(OUTCOMES) - set(seen)}"
-print(seen)
+if __name__ == "__main__":
+    counts = {
+        scattered_case: 300,
+        lined_up_case: 300,
+        faint_case: 300,
+        unstable_case: 60,
+        turning_case: 20,
+    }
+    cases = [(make, random.Random(seed)) for make, count in counts.items() for seed in range(count)]
+    with multiprocessing.Pool(4) as pool:
+        seen = Counter(itertools.chain(*pool.starmap(try_case, cases, chunksize=5)))
+    assert len(seen) == len(OUTCOMES), f"these never came up: {set(OUTCOMES) - set(seen)}"
+    print(seen)
