@@ -73,14 +73,8 @@ pub fn Experiment.conduct(study: Study, nudge: Fraction) -> Experiment {
 
 // Moves star 1 by the whole length of the nudge, since 2² + 3² + 6² is 7².
 fn nudge_first(take stars: List<Star>, nudge: Fraction) -> List<Star> {
-  require not stars.is_empty()
-
-  spec before = (old stars)[0]
-  claim result[1..] == (old stars)[1..]
-  claim result[0] == Star { ..before, x: result[0].x, y: result[0].y, z: result[0].z }
-  claim has_moved(result[0].x, before.x, 2, nudge)
-    and has_moved(result[0].y, before.y, 3, nudge)
-    and has_moved(result[0].z, before.z, 6, nudge)
+  claim result.size == (old stars).size
+  claim every index, star in result { is_nudged(star, (old stars)[index], index + 1, nudge) }
 
   seventh = nudge.over(Fraction.whole(7))
   edit first = stars[0]
@@ -90,10 +84,19 @@ fn nudge_first(take stars: List<Star>, nudge: Fraction) -> List<Star> {
   stars
 }
 
-// Whether `after` is exactly `before` plus this many sevenths of the nudge.
-spec fn has_moved(after: Fraction, before: Fraction, sevenths: Int, nudge: Fraction) -> Bool {
-  after.top() == 7 * before.top() * nudge.bottom() + sevenths * nudge.top() * before.bottom()
-    and after.bottom() == 7 * before.bottom() * nudge.bottom()
+// Whether all that has changed of star k is its position, by its share of the nudge.
+spec fn is_nudged(after: Star, before: Star, k: Int, nudge: Fraction) -> Bool {
+  sign = if k % 2 == 1 { 1 } else { -1 }
+  after == Star { ..before, x: after.x, y: after.y, z: after.z }
+    and has_moved(after.x, before.x, 2 * sign * nudge.top(), 7 * k * nudge.bottom())
+    and has_moved(after.y, before.y, 3 * sign * nudge.top(), 7 * k * nudge.bottom())
+    and has_moved(after.z, before.z, 6 * sign * nudge.top(), 7 * k * nudge.bottom())
+}
+
+// Whether `after` is exactly `before` plus top / bottom.
+spec fn has_moved(after: Fraction, before: Fraction, top: Int, bottom: Int) -> Bool {
+  after.top() == before.top() * bottom + top * before.bottom()
+    and after.bottom() == before.bottom() * bottom
 }
 
 fn row_steps(span: Size) -> List<Size> {

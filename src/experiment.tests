@@ -1,4 +1,4 @@
-import ./helpers { cluster, number, physics }
+import ./helpers { SmallCluster, cluster, number, physics, small_cluster }
 import ./leapfrog { Physics }
 import ./precisions { Precisions }
 import ./run { Stop }
@@ -21,6 +21,27 @@ test "a nudge moves only the first star's position" {
   stars = nudge_first(cluster(["2, 1,0,-1, 4,5,6", "3, 1,2,3, 0,0,0"]), number("0.7"))
   expect "{stars.map(star => [star.mass, star.x, star.y, star.z, star.vx, star.vy, star.vz])}"
     == "[[2, 1.2, 0.3, -0.4, 4, 5, 6], [3, 1, 2, 3, 0, 0, 0]]"
+}
+
+// Gravity only feels offsets, so an instability could hide in a group that moved as one.
+test "the twin starts with every star moved, and no two alike" (stars: SmallCluster) {
+  study = Study.conduct(Plan {
+    stars: small_cluster(stars),
+    physics: physics(dt: "1"),
+    steps: 0,
+    tolerance: number("1"),
+    integer_bits: 15,
+    precisions: Precisions { bits: [0, 64] },
+  })
+
+  twins = Experiment.conduct(study, number("1e-6")).twins
+  (plain, nudged) = (twins.reference.run.start.positions, twins.twin.run.start.positions)
+  for star in 0..stars.size {
+    expect nudged[star] != plain[star]
+    for other in 0..star {
+      expect nudged[star].minus(nudged[other]) != plain[star].minus(plain[other])
+    }
+  }
 }
 
 expect row_steps(0) == [0]
