@@ -50,7 +50,7 @@ Numbers such as `0.1` and `6.674e-11` are read exactly.
 | `--integer-bits` | A component of a position or a momentum overflows at ±2^N | 15 |
 | `--softening` | The Plummer softening length, ε | 0 |
 | `--gravity` | The gravitational constant, G | 1 |
-| `--nudge` | Also test for instability, by moving star 1 this far. It's positive, and at most a millionth of the tolerance | |
+| `--nudge` | Also test for instability, by moving every star, star k by this over k. It's positive, and at most a millionth of the tolerance | |
 | `--trim` | Recommend only the integer bits that are needed | |
 | `--final-stars` | Also print the reference's last positions and velocities | |
 
@@ -116,9 +116,10 @@ It costs one pass forward at its own precision, and another at the recommended o
 something to report, and costs nothing if the reference, or nothing, is recommended.
 
 ## Is it really unstable?
-`--nudge` adds a *twin* of the reference, whose star 1 starts 2/7, 3/7 and 6/7 of the nudge further
-along x, y and z. Each of the two also gets a *finer copy*, with 64 more fractional bits, to show
-how much of their separation could be rounding. These extra runs aren't taken backward.
+`--nudge` adds a *twin* of the reference, in which every star is moved. Star k moves by the nudge over
+k, with 2/7, 3/7 and 6/7 of that along x, y and z, and goes the opposite way if k is even. Each of the
+two runs also gets a *finer copy*, with 64 more fractional bits, to show how much of their separation
+could be rounding. These extra runs aren't taken backward.
 
     tmp/main examples/pythagorean.csv --bits 32,128 \
       --dt 0.001 --steps 60000 --tolerance 0.001 --softening 0.05 --nudge 1e-20
@@ -128,17 +129,17 @@ This follows the recommendation. The rest of the report and the exit code stay a
 ```text
 The reference against its nudged twin:
   step   t  separation  rounding  energy change
-     0   0     1.0e-20   9.6e-40              0
- 6,000   6     1.4e-19   8.3e-35         3.8e-6
-12,000  12     2.1e-18   9.3e-34         3.0e-5
-18,000  18     2.9e-15   1.6e-30         2.9e-5
-24,000  24     1.1e-14   5.7e-30         2.9e-5
-30,000  30     8.5e-14   4.6e-29         2.8e-5
-36,000  36     8.5e-12   4.6e-27         2.9e-5
-42,000  42     2.1e-11   1.2e-26         2.9e-5
-48,000  48     3.9e-11   2.1e-26         2.9e-5
-54,000  54     2.8e-10   1.5e-25         2.6e-5
-60,000  60      8.0e-9   4.3e-24         1.6e-5
+     0   0     1.0e-20   1.9e-39              0
+ 6,000   6     2.6e-19   8.3e-35         3.8e-6
+12,000  12     3.3e-18   9.7e-34         3.0e-5
+18,000  18     5.1e-15   1.6e-30         2.9e-5
+24,000  24     1.9e-14   5.7e-30         2.9e-5
+30,000  30     1.5e-13   4.6e-29         2.8e-5
+36,000  36     1.5e-11   4.6e-27         2.9e-5
+42,000  42     3.7e-11   1.2e-26         2.9e-5
+48,000  48     6.8e-11   2.1e-26         2.9e-5
+54,000  54     5.0e-10   1.5e-25         2.6e-5
+60,000  60      1.4e-8   4.3e-24         1.6e-5
 Unstable: 35 doublings from t = 6 to t = 60.
 The whole run may need about 63 fractional bits.
 ```
@@ -165,8 +166,9 @@ estimates the bits that you need: that precision's, one more, and one for each d
 rate would bring between its departure and the last step.
 
 Its limits:
-- One nudge can miss an instability. It moves one star in one direction, and the run may be too short
+- One nudge can miss an instability. It moves the stars along one line, and the run may be too short
   for 10 doublings: even `--steps 0` can give "No sign of instability". That doesn't mean stable.
+- The order of the stars can still tip a close verdict, since it sets how far and which way each moves.
 - A run can also be too long, since growth in the first tenth of the span isn't counted.
 - Stable stars can be called "Unstable" after one close pass, or if `--dt` is too long, so try a
   shorter one too. The energy change can miss a long step if the whole cluster is moving fast.

@@ -1,4 +1,4 @@
-// Nudges a star, and measures how far that takes the cluster from the reference.
+// Nudges the stars, and measures how far that takes the cluster from the reference.
 import ./check_run { CheckRun }
 import ./distance { Distance }
 import ./energy { energy_change, exact_change, stands_for }
@@ -38,12 +38,12 @@ const row_intervals = 10
 pub fn Experiment.conduct(study: Study, nudge: Fraction) -> Experiment {
   claim result.twins.reference.solves(study.plan.stars, study.plan)
   claim every row in result.rows { row.is_true_of(result.twins, study.plan) }
-  claim if nudge_first(study.plan.stars, nudge) returns stars {
+  claim if nudge_all(study.plan.stars, nudge) returns stars {
     result.twins.twin.solves(stars, study.plan) and result.has_span_of(stars, study)
   }
 
   plan = study.plan
-  nudged = Plan { ..copy plan, stars: nudge_first(plan.stars, nudge) }
+  nudged = Plan { ..copy plan, stars: nudge_all(plan.stars, nudge) }
 
   // The rows' steps depend on the span, and a run doesn't store its past, so a first pass finds it.
   twin = nudged.start(plan.precisions.finest())
@@ -71,17 +71,28 @@ pub fn Experiment.conduct(study: Study, nudge: Fraction) -> Experiment {
   Experiment { span, twins, rows, first_pass: proof_only(first_pass) }
 }
 
-// Moves star 1 by the whole length of the nudge, since 2² + 3² + 6² is 7².
-fn nudge_first(take stars: List<Star>, nudge: Fraction) -> List<Star> {
-  claim result.size == (old stars).size
-  claim every index, star in result { is_nudged(star, (old stars)[index], index + 1, nudge) }
+// Star k moves by the nudge over k, and the opposite way if k is even. If they all moved alike, the
+// cluster would only be shifted, which gravity can't feel.
+fn nudge_all(stars: [Star], nudge: Fraction) -> List<Star> {
+  claim result.size == stars.size
+  claim every index, star in result { is_nudged(star, stars[index], index + 1, nudge) }
 
-  seventh = nudge.over(Fraction.whole(7))
-  edit first = stars[0]
-  first.x = first.x.plus(seventh.times(Fraction.whole(2)))
-  first.y = first.y.plus(seventh.times(Fraction.whole(3)))
-  first.z = first.z.plus(seventh.times(Fraction.whole(6)))
-  stars
+  List.filled_by(stars.size, index => nudge_star(stars[index], index + 1, nudge))
+}
+
+fn nudge_star(star: Star, k: Size, nudge: Fraction) -> Star {
+  require k > 0
+  claim is_nudged(result, star, k, nudge)
+
+  // These sevenths make up the whole length, since 2² + 3² + 6² is 7².
+  signed = if k % 2 == 1 { nudge } else { nudge.negated() }
+  seventh = signed.over(Fraction.whole(7 * k))
+  Star {
+    ..copy star,
+    x: star.x.plus(seventh.times(Fraction.whole(2))),
+    y: star.y.plus(seventh.times(Fraction.whole(3))),
+    z: star.z.plus(seventh.times(Fraction.whole(6))),
+  }
 }
 
 // Whether all that has changed of star k is its position, by its share of the nudge.

@@ -17,10 +17,11 @@ fn drifting(rows: [Str], nudge: Str, tolerance: Str = "100") -> Experiment {
   Experiment.conduct(study, number(nudge))
 }
 
-test "a nudge moves only the first star's position" {
-  stars = nudge_first(cluster(["2, 1,0,-1, 4,5,6", "3, 1,2,3, 0,0,0"]), number("0.7"))
+test "star k moves by the nudge over k, and backward if k is even" {
+  rows = ["2, 1,0,-1, 4,5,6", "3, 1,2,3, 0,0,0", "4, 0,0,0, 7,8,9"]
+  stars = nudge_all(cluster(rows), number("4.2"))
   expect "{stars.map(star => [star.mass, star.x, star.y, star.z, star.vx, star.vy, star.vz])}"
-    == "[[2, 1.2, 0.3, -0.4, 4, 5, 6], [3, 1, 2, 3, 0, 0, 0]]"
+    == "[[2, 2.2, 1.8, 2.6, 4, 5, 6], [3, 0.4, 1.1, 1.2, 0, 0, 0], [4, 0.4, 0.6, 1.2, 7, 8, 9]]"
 }
 
 // Gravity only feels offsets, so an instability could hide in a group that moved as one.

@@ -23,7 +23,7 @@ data Options {
   integer_bits: Bits = 15,  // a position or a momentum overflows at 2^N
   softening: NonNegative = Fraction.whole(0),  // the Plummer softening length
   gravity: NonNegative = Fraction.whole(1),  // the gravitational constant
-  nudge: Positive?,  // test for instability, by moving star 1 this far in a twin of the finest run
+  nudge: Positive?,  // test for instability, in a twin where every star moves: star k by LENGTH / k
   trim: Bool,  // recommend only the integer bits that are needed
   final_stars: Bool,  // also print the stars at the end of the finest run
 } where leaves_room_to_grow(nudge, tolerance), "--nudge must be at most a millionth of --tolerance"

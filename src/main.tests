@@ -485,18 +485,18 @@ test "a twin that keeps doubling its separation is unstable" with scenarios {
 
     The reference against its nudged twin:
      step      t  separation  rounding  energy change
-        0      0     1.0e-10   2.5e-20              0
-      100      2     1.0e-10   1.5e-18         9.0e-8
-      200      4     2.1e-10   3.4e-18         1.9e-7
-      300      6     3.6e-10   7.0e-18         1.1e-7
-      401   8.02     7.2e-10   2.0e-17         1.3e-9
-      501  10.02      1.8e-9   5.5e-17         6.0e-8
-      601  12.02      5.1e-9   1.6e-16         1.1e-7
-      702  14.04      1.6e-8   4.9e-16         2.9e-7
-      802  16.04      6.5e-8   1.9e-15         1.8e-5
-      902  18.04      1.2e-7   3.3e-15         1.4e-6
-    1,003  20.06      9.0e-7   2.4e-14         7.2e-5
-    Unstable: 13 doublings from t = 2 to t = 20.06.
+        0      0     1.0e-10   3.0e-20              0
+      100      2     1.0e-10   8.7e-19         9.0e-8
+      200      4     1.6e-10   3.5e-18         1.9e-7
+      300      6     2.9e-10   6.9e-18         1.1e-7
+      401   8.02     8.1e-10   1.5e-17         1.3e-9
+      501  10.02      2.3e-9   3.9e-17         6.0e-8
+      601  12.02      6.5e-9   1.1e-16         1.1e-7
+      702  14.04      2.0e-8   3.3e-16         2.9e-7
+      802  16.04      7.9e-8   1.0e-15         1.8e-5
+      902  18.04      1.1e-7   6.4e-15         1.4e-6
+    1,003  20.06      5.8e-7   4.7e-14         7.2e-5
+    Unstable: 12 doublings from t = 2 to t = 20.06.
 
     """
   with_tool(() => {
@@ -536,16 +536,16 @@ test "a binary shows no sign of instability" with scenarios {
     The reference against its nudged twin:
      step   t  separation  rounding  energy change
         0   0     1.0e-10   1.8e-20              0
-      200   2     3.8e-10   4.2e-18         2.8e-9
-      400   4     5.0e-10   1.4e-17         1.9e-9
-      600   6     8.1e-10   2.2e-17        2.6e-10
-      800   8      1.1e-9   4.0e-17         3.3e-9
-    1,000  10      1.2e-9   5.9e-17        9.9e-10
-    1,200  12      1.6e-9   7.6e-17        9.6e-10
-    1,400  14      1.9e-9   1.1e-16         3.3e-9
-    1,600  16      2.0e-9   1.4e-16        2.8e-10
-    1,800  18      2.4e-9   1.6e-16         1.9e-9
-    2,000  20      2.6e-9   1.9e-16         2.8e-9
+      200   2     5.6e-10   4.2e-18         2.8e-9
+      400   4     7.6e-10   6.2e-18         1.9e-9
+      600   6      1.2e-9   6.2e-18        2.6e-10
+      800   8      1.7e-9   1.8e-17         3.3e-9
+    1,000  10      1.9e-9   2.1e-17        9.9e-10
+    1,200  12      2.4e-9   3.2e-17        9.6e-10
+    1,400  14      2.8e-9   3.3e-17         3.3e-9
+    1,600  16      3.0e-9   3.3e-17        2.8e-10
+    1,800  18      3.6e-9   3.3e-17         1.9e-9
+    2,000  20      3.9e-9   3.3e-17         2.8e-9
     No sign of instability: 2 doublings from t = 2 to t = 20.
 
     """
@@ -620,16 +620,16 @@ test "rounding that's close to the separation leaves the question undecided" wit
     The reference against its nudged twin:
      step     t  separation  rounding  energy change
         0     0      1.0e-8   1.2e-10              0
-      120   2.4      1.3e-8    8.9e-9         1.2e-7
-      240   4.8      2.8e-8    2.7e-8         1.8e-7
-      360   7.2      4.9e-8    6.3e-8         3.2e-8
-      480   9.6      1.5e-7    1.6e-7         3.6e-8
-      600    12      4.8e-7    5.1e-7         1.2e-7
-      720  14.4      1.9e-6    1.9e-6         5.0e-7
-      840  16.8      1.1e-5    1.2e-5         1.0e-5
-      960  19.2      4.2e-5    5.7e-5         4.9e-6
-    1,080  21.6      1.7e-4    2.2e-4         1.6e-6
-    1,200    24      2.4e-4    3.0e-4         3.6e-6
+      120   2.4      1.2e-8    1.1e-8         1.2e-7
+      240   4.8      2.5e-8    2.7e-8         1.8e-7
+      360   7.2      6.9e-8    6.1e-8         3.2e-8
+      480   9.6      2.4e-7    1.5e-7         3.6e-8
+      600    12      8.5e-7    4.9e-7         1.2e-7
+      720  14.4      2.8e-6    1.9e-6         5.0e-7
+      840  16.8      1.1e-5    1.1e-5         1.0e-5
+      960  19.2      5.5e-5    4.2e-5         4.9e-6
+    1,080  21.6      1.7e-4    1.6e-4         1.6e-6
+    1,200    24      2.1e-4    2.3e-4         3.6e-6
     Undecided: rounding is too close to the separation. Add a finer precision.
 
     """
@@ -669,16 +669,16 @@ test "a step that wrecks the energy leaves the question undecided" with scenario
     The reference against its nudged twin:
      step    t  separation  rounding  energy change
         0    0     1.0e-12   7.3e-30              0
-      300  0.3     1.0e-12   2.3e-28         1.8e-9
-      600  0.6     1.0e-12   2.9e-28         8.6e-9
-      900  0.9     1.0e-12   5.6e-28         2.6e-8
-    1,200  1.2     1.0e-12   6.7e-28         8.0e-8
-    1,500  1.5     1.0e-12   6.9e-28         3.8e-7
-    1,800  1.8     1.0e-12   9.4e-28         2.3e-5
-    2,100  2.1      3.9e-8   4.2e-22          1.4e1
-    2,400  2.4      1.0e-7   1.1e-21          1.4e1
-    2,700  2.7      1.9e-7   2.1e-21          1.4e1
-    3,000    3      2.8e-7   3.0e-21          1.4e1
+      300  0.3     1.0e-12   2.2e-28         1.8e-9
+      600  0.6     1.0e-12   5.2e-28         8.6e-9
+      900  0.9     1.0e-12   8.4e-28         2.6e-8
+    1,200  1.2     1.0e-12   1.1e-27         8.0e-8
+    1,500  1.5     1.0e-12   1.3e-27         3.8e-7
+    1,800  1.8     1.0e-12   1.7e-27         2.3e-5
+    2,100  2.1      5.6e-7   1.2e-21          1.4e1
+    2,400  2.4      1.5e-6   3.1e-21          1.4e1
+    2,700  2.7      2.7e-6   5.7e-21          1.4e1
+    3,000    3      3.9e-6   8.3e-21          1.4e1
     Undecided: the energy changes too much. Try a shorter --dt.
 
     """
@@ -719,18 +719,18 @@ test "an unstable cluster that only the reference follows gets an estimate of it
 
     The reference against its nudged twin:
      step      t  separation  rounding  energy change
-        0      0      1.0e-8   2.8e-20              0
-      150      3      1.5e-8   1.0e-18         1.6e-7
-      301   6.02      3.7e-8   3.0e-18         1.1e-7
-      452   9.04      1.2e-7   1.3e-17         1.1e-8
-      603  12.06      5.2e-7   6.3e-17         1.1e-7
-      754  15.08      2.7e-6   3.3e-16         2.9e-6
-      904  18.08      1.2e-5   3.4e-15         1.4e-6
-    1,055   21.1      1.2e-4   2.8e-14         5.8e-6
-    1,206  24.12      1.9e-4   4.2e-14         3.4e-6
-    1,357  27.14      2.1e-3   4.8e-13         1.9e-5
-    1,508  30.16      1.0e-2   2.3e-12         1.8e-6
-    Unstable: 19 doublings from t = 3 to t = 30.16.
+        0      0      1.0e-8   3.0e-20              0
+      155    3.1      1.2e-8   1.0e-18         1.6e-7
+      310    6.2      3.2e-8   3.2e-18         9.8e-8
+      465    9.3      1.6e-7   1.4e-17         2.2e-8
+      620   12.4      8.0e-7   7.4e-17         7.1e-8
+      776  15.52      5.0e-6   4.0e-16         8.6e-6
+      931  18.62      1.5e-5   4.9e-15         1.0e-6
+    1,086  21.72      6.4e-5   2.8e-14         2.3e-6
+    1,241  24.82      1.4e-4   7.8e-14         1.4e-6
+    1,396  27.92      1.1e-3   6.1e-13         2.5e-5
+    1,552  31.04      1.0e-2   5.5e-12         1.9e-6
+    Unstable: 19 doublings from t = 3.1 to t = 31.04.
     The whole run may need about 39 fractional bits.
 
     The reference's stars at step 2,000 (t = 40):
@@ -793,6 +793,12 @@ test "listing a distant star first doesn't hide an instability" with scenarios {
     """
   with_tool(() => {
     expect run_command(command, input: input) == CommandResult { stdout: expected }
+  })
+}
+
+test "the help says that a nudge moves every star" with scenarios {
+  with_tool(() => {
+    expect run_command("--help").stdout.contains("every star moves")
   })
 }
 
@@ -953,13 +959,13 @@ test "the reference is trimmed too, and what follows its line stays" with scenar
       45  0.45      1.0e-9   3.8e-19         6.2e-7
       90   0.9      1.0e-9   4.8e-19         3.7e-6
      135  1.35      1.0e-9   7.0e-19         2.1e-5
-     180   1.8      1.0e-9   7.0e-19         7.7e-4
-     225  2.25      1.2e-9   1.4e-18         1.5e-4
-     270   2.7      1.2e-9   2.5e-18         1.2e-5
-     315  3.15      1.2e-9   3.7e-18         2.2e-6
-     360   3.6      1.2e-9   5.8e-18         2.7e-7
-     405  4.05      1.2e-9   8.1e-18         5.7e-8
-     450   4.5      1.2e-9   1.1e-17         1.2e-6
+     180   1.8      1.0e-9   8.4e-19         7.7e-4
+     225  2.25      1.6e-9   1.4e-18         1.5e-4
+     270   2.7      1.6e-9   1.4e-18         1.2e-5
+     315  3.15      1.6e-9   1.4e-18         2.2e-6
+     360   3.6      1.6e-9   2.0e-18         2.7e-7
+     405  4.05      1.6e-9   2.8e-18         5.7e-8
+     450   4.5      1.6e-9   3.9e-18         1.2e-6
     No sign of instability: 0 doublings from t = 0.45 to t = 4.5.
 
     The reference's stars at step 450 (t = 4.5):

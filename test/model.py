@@ -276,8 +276,9 @@ def two_digits(number):
 
 def twin_section(stars, trials, reference, options):
     steps, nudged = options["steps"], [list(star) for star in stars]
-    for column, sevenths in (1, 2), (2, 3), (3, 6):
-        nudged[0][column] += Fraction(options["nudge"]) * sevenths / 7
+    for k, star in enumerate(nudged, 1):
+        for column, sevenths in (1, 2), (2, 3), (3, 6):
+            star[column] -= (-1) ** k * Fraction(options["nudge"]) / k * sevenths / 7
     twin = simulate(nudged, options, reference.bits, steps)
     copies = [simulate(start, options, reference.bits + 64, steps) for start in (stars, nudged)]
     if (n := departure(twin, reference, options)) is None:
