@@ -802,6 +802,105 @@ test "the help says that a nudge moves every star" with scenarios {
   })
 }
 
+test "a binary's motion as a whole doesn't hide a step that's too long" with scenarios {
+  input = "{header}1,-0.5,0,0,0,-0.3,200\n1,0.5,0,0,0,0.3,200\n"
+  command = "- --bits 32,128 --tolerance 0.001 --nudge 1e-20 --softening 0.1 --dt 0.1 --steps 600"
+  expected = """
+    2 stars, 600 steps of 0.1 to t = 60, tolerance 0.001
+
+    bits  word  worst error  digits  result
+      32    48        1.3e1       0  departs at step 73 (t = 7.3)
+     128   144            -       -  reference
+
+    Decimal digits that survive over time:
+    step   t  32 bits
+       0   0      all
+      60   6        3
+     120  12        0
+     180  18        0
+     240  24        0
+     300  30        0
+     360  36        0
+     420  42        0
+     480  48        0
+     540  54        0
+     600  60        0
+
+    Each run was then taken backward, which restored every starting bit.
+
+    Recommended: 128 fractional bits, with a word length of 144.
+    That's the reference itself, which nothing has checked. Add a finer precision.
+
+    The reference against its nudged twin:
+    step     t  separation  rounding  energy change
+       0     0     1.0e-20   9.9e-40              0
+      21   2.1     1.0e-18   1.2e-36         7.7e-1
+      43   4.3     3.6e-16   4.4e-34         8.8e-1
+      64   6.4     3.0e-15   3.6e-33         6.0e-1
+      86   8.6     1.2e-12   1.5e-30         8.9e-1
+     107  10.7      2.0e-9   2.4e-27         6.4e-1
+     129  12.9      2.9e-7   3.5e-25         5.5e-1
+     150    15      1.1e-6   1.3e-24         5.5e-1
+     172  17.2      2.6e-6   3.2e-24         5.5e-1
+     193  19.3      6.1e-6   7.4e-24         5.5e-1
+     215  21.5      1.0e-3   1.3e-21         3.3e-1
+    Undecided: the energy changes too much. Try a shorter --dt.
+
+    """
+  with_tool(() => {
+    expect run_command(command, input: input) == CommandResult { stdout: expected }
+  })
+}
+
+test "stars that only move as a whole have an energy change of 0" with scenarios {
+  input = "{header}1,0,0,0,2,0,-1\n3,1,0,0,2,0,-1\n0.5,0,1,0,2,0,-1\n"
+  command = "- --bits 32,128 --tolerance 0.001 --nudge 1e-20 --gravity 0 --dt 0.5 --steps 20"
+  expected = """
+    3 stars, 20 steps of 0.5 to t = 10, tolerance 0.001
+
+    bits  word  worst error  digits  result
+      32    48            0     all  stays within tolerance
+     128   144            -       -  reference
+
+    Decimal digits that survive over time:
+    step   t  32 bits
+       0   0      all
+       2   1      all
+       4   2      all
+       6   3      all
+       8   4      all
+      10   5      all
+      12   6      all
+      14   7      all
+      16   8      all
+      18   9      all
+      20  10      all
+
+    Each run was then taken backward, which restored every starting bit.
+
+    Recommended: 32 fractional bits, with a word length of 48.
+
+    The reference against its nudged twin:
+    step   t  separation  rounding  energy change
+       0   0     1.0e-20   1.9e-39              0
+       2   1     1.0e-20   1.9e-39              0
+       4   2     1.0e-20   1.9e-39              0
+       6   3     1.0e-20   1.9e-39              0
+       8   4     1.0e-20   1.9e-39              0
+      10   5     1.0e-20   1.9e-39              0
+      12   6     1.0e-20   1.9e-39              0
+      14   7     1.0e-20   1.9e-39              0
+      16   8     1.0e-20   1.9e-39              0
+      18   9     1.0e-20   1.9e-39              0
+      20  10     1.0e-20   1.9e-39              0
+    No sign of instability: 0 doublings from t = 1 to t = 10.
+
+    """
+  with_tool(() => {
+    expect run_command(command, input: input) == CommandResult { stdout: expected }
+  })
+}
+
 test "trimming leaves a binary the one integer bit that it needs" with scenarios {
   input = "{header}3,-0.25,0,0,0,-0.5,0\n1,0.75,0,0,0,1.5,0\n"
   command = "- --bits 16,24,32,64 --dt 0.01 --steps 2000 --tolerance 0.001 --trim"
