@@ -5,6 +5,7 @@ import ./fraction { Fraction }
 import ./leapfrog { Leapfrog, State }
 import ./ratio { Ratio, order_is_transitive }
 import ./run { Run }
+import ./vector { total_along }
 
 const first_try_bits = 128
 
@@ -118,7 +119,7 @@ pub spec fn exact_change(
   total.change.abs().over(total.scale)
 }
 
-// The change in K - U, and K + U at the start.
+// The change in K - U, and K + U - P² / 2M at the start.
 spec data Sums { change: Ratio, scale: Ratio }
 
 spec fn Sums.are_in(self, change: Bounds, scale: Bounds) -> Bool {
@@ -147,7 +148,7 @@ spec fn sums(
   } else if star > 0 {
     sums(leapfrog, constant, start, state, star - 1, star)
   } else {
-    Sums { change: Ratio.zero(), scale: Ratio.zero() }
+    Sums { change: Ratio.zero(), scale: exact_bulk_energy(leapfrog, start).negated() }
   }
 }
 
@@ -178,4 +179,16 @@ spec fn exact_term(
       bottom: constant.bottom() * mass.bottom() * other_mass.bottom(),
     }.over(Ratio { top: root, bottom: 1 }).negated()
   }
+}
+
+// P² / 2M, in the user's units.
+spec fn exact_bulk_energy(leapfrog: Leapfrog, state: State) -> Ratio {
+  opaque
+  momenta = state.momenta
+  (x, y, z) = (total_along(momenta, :x), total_along(momenta, :y), total_along(momenta, :z))
+  mass = Ratio.total(leapfrog.masses)
+  Ratio { top: x * x + y * y + z * z, bottom: 1 }.over(Ratio {
+    top: mass.top * power(2, 2 * leapfrog.word.fraction_bits + 1),
+    bottom: mass.bottom,
+  })
 }

@@ -57,6 +57,28 @@ test "bounds enclose the plain sum at any bits, and meet at enough" (
   expect energy_change(run, laws.gravity).to_scientific() == exact.to_scientific()
 }
 
+test "moving the whole cluster leaves its energy change the same" (
+  stars: SmallCluster,
+  tens: [i8; 3],
+) {
+  // Masses are in tenths, so a speed in tens adds nothing that has to be rounded.
+  var moving = small_cluster(stars)
+  for edit star in moving {
+    star.vx = star.vx.plus(number("{tens[0]}e1"))
+    star.vy = star.vy.plus(number("{tens[1]}e1"))
+    star.vz = star.vz.plus(number("{tens[2]}e1"))
+  }
+
+  laws = physics(dt: "0.3", softening: "0.1")
+  changes = [small_cluster(stars), moving].map(start => {
+    var run = Run(start, laws, Word { integer_bits: 30, fraction_bits: 70 })
+    run.advance()
+    energy_change(run, laws.gravity).to_scientific()
+  })
+
+  expect changes[0] == changes[1]
+}
+
 test "energies that are too faint for the first try get more bits" {
   laws = Physics { ..physics(dt: "1"), gravity: number("1e200") }
   stars = cluster(["2e-200, -1,0,0, 0,0,0", "2e-200, 1,0,0, 0,0,0"])

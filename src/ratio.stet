@@ -14,6 +14,11 @@ pub spec fn Ratio.plus(self, other: Ratio) -> Ratio {
   Ratio { top: @top * other.bottom + other.top * @bottom, bottom: @bottom * other.bottom }
 }
 
+pub spec fn Ratio.total(numbers: [Fraction]) -> Ratio {
+  last = numbers.last() else return Ratio.zero()
+  Ratio.total(numbers[..numbers.size - 1]).plus(Ratio.of(last))
+}
+
 pub spec fn Ratio.negated(self) -> Ratio { Ratio { top: -@top, bottom: @bottom } }
 
 pub spec fn Ratio.abs(self) -> Ratio {
