@@ -16,7 +16,8 @@ None.
 8. The check run never changes which precision is recommended.
 9. The final stars never show two different stored momenta of a star as the same velocity.
 10. I'm told "Unstable" or "No sign of instability" only if, in every row, rounding is under a tenth
-    of the separation and the energy change is at most 0.01.
+    of the separation and the energy change is at most 0.01. Its divisor leaves out the cluster's
+    motion as a whole.
 11. A valid nudge never changes the rest of the report, or the exit code.
 12. `--trim` never changes the recommended fractional bits, any other line of the report, or the exit
     code.

@@ -148,8 +148,10 @@ The table covers the *span*, which ends when a star of the twin is first beyond 
 the reference, or else at the last step.
 - **separation** is the furthest that any star of the twin has been from its place in the reference.
 - **rounding** is the same, between either run and its finer copy.
-- **energy change** is how far the reference's K − U is from its start, over K + U at the start. K is
-  the sum of p² / 2m, and U that of G m₁ m₂ / root, with the root that a step uses, unless it's 0.
+- **energy change** is how far the reference's K − U is from its start, over K + U − P² / 2M at the
+  start. K is the sum of p² / 2m, and U that of G m₁ m₂ / root, with the root that a step uses, unless
+  it's 0. P is the total of the stored momenta and M the total mass, so the cluster's motion as a whole
+  doesn't count. A change of 0 is 0, even if that leaves nothing to divide by.
 
 The verdict is the first of these that applies, going by exact values:
 
@@ -171,7 +173,8 @@ Its limits:
 - The order of the stars can still tip a close verdict, since it sets how far and which way each moves.
 - A run can also be too long, since growth in the first tenth of the span isn't counted.
 - Stable stars can be called "Unstable" after one close pass, or if `--dt` is too long, so try a
-  shorter one too. The energy change can miss a long step if the whole cluster is moving fast.
+  shorter one too.
+- The energy is the whole cluster's, so heavy stars can hide a step that's too long for a light one.
 - The bits are only estimated, since the rate needn't hold. Add them to `--bits`, with a much finer
   reference, and run again.
 - The energy is only worked out at the rows, so a change that comes and goes between them isn't seen.

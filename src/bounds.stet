@@ -18,6 +18,12 @@ pub fn Bounds.zero() -> Bounds {
   Bounds { low: Fraction.whole(0), high: Fraction.whole(0) }
 }
 
+pub fn Bounds.exactly(number: Fraction) -> Bounds {
+  claim result.encloses(Ratio.of(number))
+
+  Bounds { low: number, high: number }
+}
+
 // A sum is exact while its denominator fits in `bits`, and is then rounded outward to that many.
 pub fn Bounds.plus(self, term: Fraction, bits: Size) -> Bounds {
   claim every exact: Ratio {

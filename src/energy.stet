@@ -5,7 +5,7 @@ import ./fraction { Fraction }
 import ./leapfrog { Leapfrog, State }
 import ./ratio { Ratio, order_is_transitive }
 import ./run { Run }
-import ./vector { total_along }
+import ./vector { Axis, Vector, total_along }
 
 const first_try_bits = 128
 
@@ -13,7 +13,7 @@ pub fn is_too_much(change: Fraction) -> Bool {
   change.exceeds(Fraction.whole(1).over(Fraction.whole(100)))
 }
 
-// Returns the size of the change in K - U, over K + U at the start. `constant` is G.
+// Returns the size of the change in K - U, over K + U - P² / 2M at the start. `constant` is G.
 //
 // The exact fraction has every pair's root in its denominator, and takes minutes for 200 stars. So
 // this returns a bound just above it, which has the same two digits and is too much only if it is.
@@ -40,13 +40,14 @@ fn is_settled(change: Bounds) -> Bool {
     and change.low.to_scientific() == change.high.to_scientific()
 }
 
-// Returns none if there are too few bits to tell K + U from 0.
+// Returns none if there are too few bits to tell the divisor from 0.
 fn enclose_change(run: Run, constant: Fraction, bits: Size) -> Bounds? {
   claim if result is some(found) {
     found.encloses(exact_change(run.leapfrog, constant, run.start, run.state))
   }
 
-  var change = Bounds.zero(), scale = Bounds.zero()
+  bulk = bulk_energy(run.leapfrog, run.start)
+  var change = Bounds.zero(), scale = Bounds.exactly(bulk.negated())
   for star in 0..run.leapfrog.masses.size {
     for other in 0..star + 1 {
       invariant sums(run.leapfrog, constant, run.start, run.state, star, other)
@@ -68,8 +69,11 @@ fn enclose_change(run: Run, constant: Fraction, bits: Size) -> Bounds? {
   spec total = sums(run.leapfrog, constant, run.start, run.state, run.leapfrog.masses.size, 0)
   proof no_change_is_zero(size, total.change, total.scale)
   if size.high.sign() == 0 { return Bounds.zero() }
-  if scale.high.sign() == 0 { panic("stars with no K or U either stay still or collide") }
-  if scale.low.sign() == 0 { return none }
+  if scale.high.sign() == 0 {
+    panic("stars with one velocity and no U keep it, or collide")
+  }
+
+  if scale.low.sign() <= 0 { return none }
   size.over(scale)
 }
 
@@ -78,15 +82,39 @@ fn term(leapfrog: Leapfrog, constant: Fraction, state: State, star: Size, other:
   claim Ratio.of(result) == exact_term(leapfrog, constant, state, star, other)
 
   (bits, mass) = (leapfrog.word.fraction_bits, leapfrog.masses[star])
-  if other == star {
-    return Fraction.from_integer(state.momenta[star].length_squared())
-      .over(mass.shifted(2 * bits + 1))
-  }
+  if other == star { return kinetic_energy(state.momenta[star], mass, bits) }
 
   root = leapfrog.gravity.root(state.positions[star], state.positions[other])
   if root.is_zero() { return Fraction.whole(0) }
   pull = constant.times(mass).times(leapfrog.masses[other])
   pull.shifted(bits).over(Fraction.from_integer(root)).negated()
+}
+
+// Returns P² / 2M, which is the part of K that's only the cluster's motion as a whole.
+fn bulk_energy(leapfrog: Leapfrog, state: State) -> Fraction {
+  claim Ratio.of(result) == exact_bulk_energy(leapfrog, state)
+
+  var momentum = Vector.of(0, 0, 0)
+  for star, own in state.momenta {
+    invariant every axis: Axis {
+      momentum.along(axis) == total_along(state.momenta[..star], axis)
+    }
+
+    momentum = momentum.plus(own)
+  }
+
+  var mass = Fraction.whole(0)
+  for star, own in leapfrog.masses {
+    invariant Ratio.of(mass) == Ratio.total(leapfrog.masses[..star])
+
+    mass = mass.plus(own)
+  }
+
+  kinetic_energy(momentum, mass, leapfrog.word.fraction_bits)
+}
+
+fn kinetic_energy(momentum: Vector, mass: Fraction, bits: Size) -> Fraction {
+  Fraction.from_integer(momentum.length_squared()).over(mass.shifted(2 * bits + 1))
 }
 
 // Whether `change` is at least the exact one, and is only above 0.01 if that is.

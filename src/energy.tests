@@ -15,6 +15,12 @@ test "the change is worked out from the stored values" {
   expect energy_change(run, number("1")).times(number("12")).to_decimal(20) == "1"
 }
 
+test "the motion as a whole goes by the stored momenta" {
+  // They're 1/8 and 3/8 along x, once they're rounded, and 1 along z.
+  run = after_a_step(["0.5, 0,0,0, 0.26,0,2", "2, 1,0,0, 0.19,0,0"], dt: "1")
+  expect bulk_energy(run.leapfrog, run.start).to_decimal(20) == "0.25"
+}
+
 test "a pair's term has the softened root, rounded down as in a step" {
   // The root of 2 is 22 sixteenths.
   run = after_a_step(["2, 0,0,0, 0,0,0", "11, 0,1,0, 0,0,0"], dt: "1", softening: "1")
@@ -28,7 +34,7 @@ test "a zero root adds nothing, and no change in no energy is 0" {
 }
 
 fn plain_change(run: Run, constant: Fraction) -> Fraction {
-  var change = Fraction.whole(0), scale = Fraction.whole(0)
+  var change = Fraction.whole(0), scale = bulk_energy(run.leapfrog, run.start).negated()
   for star in 0..run.leapfrog.masses.size {
     for other in 0..=star {
       before = term(run.leapfrog, constant, run.start, star, other)
@@ -86,6 +92,16 @@ test "energies that are too faint for the first try get more bits" {
   run.advance()
   expect enclose_change(run, laws.gravity, first_try_bits) is none
   expect energy_change(run, laws.gravity).to_scientific() == "8.3e-2"
+}
+
+test "a faint U still counts when all of K is the motion as a whole" {
+  laws = Physics { ..physics(dt: "1"), gravity: number("1e-100") }
+  stars = cluster(["0.3, 0,0,0, 10,0,0", "0.3, 1,0,0, 10,0,0"])
+  var run = Run(stars, laws, Word { integer_bits: 15, fraction_bits: 1000 })
+  run.advance()
+  expect enclose_change(run, laws.gravity, first_try_bits) is none
+  expect energy_change(run, laws.gravity).to_scientific()
+    == plain_change(run, laws.gravity).to_scientific()
 }
 
 test "bounds aren't settled if they straddle the limit, or a change of digit" {

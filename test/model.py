@@ -266,7 +266,9 @@ def energies(stars, options, bits, positions, momenta):
 def energy_change(stars, options, run, step):
     (k0, u0), (k, u) = (energies(stars, options, run.bits, *run.history[at]) for at in (0, step))
     change = abs((k - u) - (k0 - u0))
-    return change and change / (k0 + u0)
+    _, momenta = run.history[0]
+    as_a_whole = sum(sum(parts) ** 2 for parts in zip(*momenta)) / (2 * sum(m for m, *_ in stars))
+    return change and change / (k0 + u0 - as_a_whole)
 
 
 def two_digits(number):
