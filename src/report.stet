@@ -7,7 +7,7 @@ import ./fraction { Fraction }
 import ./run { Run, Stop }
 import ./study { Plan, Study }
 import ./trial { Trial }
-import ./verdict { Growth, Verdict, has_small_rounding, keeps_energy }
+import ./verdict { Growth, Verdict, grows_early, has_small_rounding, keeps_energy }
 
 pub fn render(study: Study, trim: Bool) -> Text {
   // The report says that the runs were taken backward, so they have to be.
@@ -208,6 +208,9 @@ fn conclusion(study: Study, rows: [Row]) -> Text {
   } else {
     result.starts_with("Unstable: ") or result.starts_with("No sign of instability: ")
   }
+
+  // Growth is never passed over just because it came early.
+  claim if grows_early(rows) { not result.starts_with("No sign of instability") }
 
   match Verdict.of(rows) {
     :rounding_too_close =>

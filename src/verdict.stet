@@ -41,6 +41,14 @@ pub spec fn keeps_energy(rows: [Row]) -> Bool {
   every row in rows { 100 * row.energy_change.top() <= row.energy_change.bottom() }
 }
 
+// Whether the separation doubled 20 times or more from step 0 to a tenth of the last row's step.
+pub spec fn grows_early(rows: [Row]) -> Bool {
+  rows.last() is some(last)
+    and rows.first_where(row => row.step == 0) is some(start)
+    and rows.first_where(row => row.step == last.step / 10) is some(early)
+    and early.separation.has_doubled(20, start.separation)
+}
+
 // Whether this counts the whole doublings from a tenth of the last row's step to that row.
 spec fn Growth.is_true_of(self, rows: [Row]) -> Bool {
   rows.last() is some(last) and @to == last.step and @from == @to / 10 and any early in rows {
