@@ -22,6 +22,8 @@ None.
 12. `--trim` never changes the recommended fractional bits, any other line of the report, or the exit
     code.
 13. The trimmed word is never longer than the untrimmed one.
+14. I'm never told "No sign of instability" when the separation doubled 20 times or more in the first
+    tenth of the span.
 
 ## Other rules
 - The tolerance is on positions alone, in the input's unit of length, at the start and after every

@@ -161,6 +161,7 @@ The verdict is the first of these that applies, going by exact values:
 | Undecided: add a finer precision | In some row, rounding is a tenth of the separation or more |
 | Undecided: try a shorter `--dt` | In some row, the energy change is above 0.01 |
 | Unstable | The separation doubles 10 times or more after the first tenth of the span |
+| Undecided: try fewer `--steps` | It doubles 20 times or more within that first tenth |
 | No sign of instability | It doubles fewer times. Steady drift, as in examples/binary.csv, gives 3 |
 
 If it's unstable, the reference is recommended and the next finest precision departed, the last line
@@ -171,7 +172,7 @@ Its limits:
 - One nudge can miss an instability. It moves the stars along one line, and the run may be too short
   for 10 doublings: even `--steps 0` can give "No sign of instability". That doesn't mean stable.
 - The order of the stars can still tip a close verdict, since it sets how far and which way each moves.
-- A run can also be too long, since growth in the first tenth of the span isn't counted.
+- A run can also be too long, since up to 19 doublings in the first tenth of the span are passed over.
 - Stable stars can be called "Unstable" after one close pass, or if `--dt` is too long, so try a
   shorter one too.
 - The energy is the whole cluster's, so heavy stars can hide a step that's too long for a light one.
@@ -244,11 +245,12 @@ With `--nudge`:
   take every step of it, unless one overflows.
 - Each row's separation and rounding are exactly the largest of any star up to its step. Its energy
   change counts as above 0.01 just when the exact change is.
-- The report prints "Undecided", with the first reason that applies, just when one of the four runs
+- The report prints "Undecided", with the first reason that applies, if one of the four runs
   overflows in the span, or some row's rounding is a tenth of its separation or more, or some row's
   energy change is above 0.01.
-- Otherwise the doublings are counted exactly, and 10 or more count as unstable. That the report then
-  prints the right one of "Unstable" and "No sign of instability" is only tested.
+- Otherwise it prints "Unstable" just when the separation doubles 10 times or more after the first
+  tenth of the span. If it doesn't, you're told to try fewer steps just when it doubled 20 times or
+  more within that tenth, and else "No sign of instability". The doublings are counted exactly.
 
 With `--trim`:
 - The trimmed word has its run's fractional bits, and is never longer than the untrimmed one. That
@@ -276,7 +278,7 @@ With `--trim`:
 - That the rule for warning of the reference's own rounding catches a reference that's off by more
   than the tolerance. That's only tried where gravity is too weak to magnify an error.
 
-test/model.py works out 980 random cases in exact fractions, and again with a nudge wherever the
+test/model.py works out 1,020 random cases in exact fractions, and again with a nudge wherever the
 tolerance allows one. It writes its own report for each. The built program's has to match it word for
 word, its final positions bit for bit, and its final velocities digit for digit. Each is also run
 with `--trim`.

@@ -69,6 +69,10 @@ pub fn Distance.max(self, other: Distance) -> Distance {
 pub fn Distance.doublings_from(self, smaller: Distance) -> Size {
   require smaller.squared.sign() > 0, not smaller.squared.exceeds(@squared)
   claim @has_doubled(result, smaller) and not @has_doubled(result + 1, smaller)
+  claim every count: Size { @has_doubled(count, smaller) == (count <= result) } by {
+    has_doubled_fewer_times(self, smaller, count, result)
+    has_doubled_fewer_times(self, smaller, result + 1, count)
+  }
 
   var doublings: Size = 0
   while not smaller.squared.shifted(2 * (doublings + 1)).exceeds(@squared) { doublings += 1 }

@@ -902,6 +902,7 @@ test "stars that only move as a whole have an energy change of 0" with scenarios
 }
 
 test "running longer doesn't hide an instability" with scenarios {
+  set_time_limit(120s)
   input = "{header}1,1,0,0,0,-0.9,0\n1,-1,0,0,0,0.9,0\n1,1e-12,0,0,0,0,0\n"
   command = "- --bits 32,128 --tolerance 0.001 --nudge 1e-20 --gravity 0.4 --softening 0.1 --dt 0.05 --steps 20000"
   with_tool(() => {

@@ -7,7 +7,7 @@ import ./fraction { Fraction }
 import ./run { Run, Stop }
 import ./study { Plan, Study }
 import ./trial { Trial }
-import ./verdict { Growth, Verdict, grows_early, has_small_rounding, keeps_energy }
+import ./verdict { Growth, Verdict, grows_early, grows_late, has_small_rounding, keeps_energy }
 
 pub fn render(study: Study, trim: Bool) -> Text {
   // The report says that the runs were taken backward, so they have to be.
@@ -200,13 +200,17 @@ fn twin_table(plan: Plan, rows: [Row]) -> Text {
 }
 
 fn conclusion(study: Study, rows: [Row]) -> Text {
-  // There's an answer just when every row can be trusted. Otherwise there's only a reason.
+  // There's an answer only when every row can be trusted. Otherwise there's just a reason.
   claim if not has_small_rounding(rows) {
     result == "Undecided: rounding is too close to the separation. Add a finer precision.\n"
   } else if not keeps_energy(rows) {
     result == "Undecided: the energy changes too much. Try a shorter --dt.\n"
+  } else if grows_late(rows) {
+    result.starts_with("Unstable: ")
+  } else if grows_early(rows) {
+    result.starts_with("Undecided: ") and result.ends_with(" Try fewer --steps.\n")
   } else {
-    result.starts_with("Unstable: ") or result.starts_with("No sign of instability: ")
+    result.starts_with("No sign of instability: ")
   }
 
   // Growth is never passed over just because it came early.
@@ -217,6 +221,11 @@ fn conclusion(study: Study, rows: [Row]) -> Text {
       "Undecided: rounding is too close to the separation. Add a finer precision.\n"
     :energy_changed => "Undecided: the energy changes too much. Try a shorter --dt.\n"
     :unstable(growth) => "Unstable: {doublings(study.plan, growth)}.\n{estimate(study, growth)}"
+    :grew_early(growth) => {
+      count = growth.doublings.with_noun("doubling", "doublings")
+      time = study.plan.time_at(growth.to)
+      "Undecided: {count} by t = {time}, and few after. Try fewer --steps.\n"
+    }
     :no_sign(growth) => "No sign of instability: {doublings(study.plan, growth)}.\n"
   }
 }

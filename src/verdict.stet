@@ -7,25 +7,45 @@ import ./study { Study }
 // How often the separation doubled between two steps.
 pub data Growth { doublings: Size, from: Size, to: Size }
 
-pub type Verdict = rounding_too_close | energy_changed | unstable(Growth) | no_sign(Growth)
+pub type Verdict =
+  | rounding_too_close
+  | energy_changed
+  | unstable(Growth)
+  | grew_early(Growth)
+  | no_sign(Growth)
 
 const unstable_doublings = 10
+const early_doublings = 20
 
 pub fn Verdict.of(rows: [Row]) -> Verdict {
   claim (result is :rounding_too_close) == not has_small_rounding(rows)
-  claim (result is :unstable(_) | :no_sign(_)) == (has_small_rounding(rows) and keeps_energy(rows))
-  claim if result is :unstable(growth) { growth.is_true_of(rows) and growth.doublings >= 10 }
-  claim if result is :no_sign(growth) { growth.is_true_of(rows) and growth.doublings < 10 }
+  claim (result is :unstable(_) | :grew_early(_) | :no_sign(_))
+    == (has_small_rounding(rows) and keeps_energy(rows))
+  claim if result is :unstable(growth) { growth.is_late_in(rows) and growth.doublings >= 10 }
+  claim if result is :grew_early(growth) { growth.is_early_in(rows) and growth.doublings >= 20 }
+  claim if result is :no_sign(growth) { growth.is_late_in(rows) and growth.doublings < 10 }
+
+  // Early growth takes the place of "no sign", and of nothing else.
+  claim if has_small_rounding(rows) and keeps_energy(rows) {
+    (result is :unstable(_)) == grows_late(rows)
+      and (result is :no_sign(_)) == not (grows_late(rows) or grows_early(rows))
+  }
 
   if rows.any(row => is_rounding_too_close(row)) { return :rounding_too_close }
   if rows.any(row => energy.is_too_much(row.energy_change)) { return :energy_changed }
 
   last = rows[rows.size - 1]
-  early = rows.first_where(row => row.step == last.step / 10)
+  start = rows.first_where(row => row.step == 0) else panic("there's a row at step 0")
+  tenth = rows.first_where(row => row.step == last.step / 10)
     else panic("there's a row at a tenth of the span")
-  doublings = last.separation.doublings_from(early.separation)
-  growth = Growth { doublings, from: early.step, to: last.step }
-  if doublings >= unstable_doublings { :unstable(growth) } else { :no_sign(growth) }
+  late = Growth.between(tenth, last)
+  if late.doublings >= unstable_doublings { return :unstable(late) }
+  early = Growth.between(start, tenth)
+  if early.doublings >= early_doublings { :grew_early(early) } else { :no_sign(late) }
+}
+
+fn Growth.between(from: Row, to: Row) -> Growth {
+  Growth { doublings: to.separation.doublings_from(from.separation), from: from.step, to: to.step }
 }
 
 // A tenth of a distance has a hundredth of its square.
@@ -41,20 +61,36 @@ pub spec fn keeps_energy(rows: [Row]) -> Bool {
   every row in rows { 100 * row.energy_change.top() <= row.energy_change.bottom() }
 }
 
-// Whether the separation doubled 20 times or more from step 0 to a tenth of the last row's step.
+spec fn span(rows: [Row]) -> Int { rows.last()?.step else 0 }
+
+// Whether the separation doubled 20 times or more in the first tenth of the span.
 pub spec fn grows_early(rows: [Row]) -> Bool {
-  rows.last() is some(last)
-    and rows.first_where(row => row.step == 0) is some(start)
-    and rows.first_where(row => row.step == last.step / 10) is some(early)
-    and early.separation.has_doubled(20, start.separation)
+  rows.first_where(row => row.step == 0) is some(start)
+    and rows.first_where(row => row.step == span(rows) / 10) is some(tenth)
+    and tenth.separation.has_doubled(20, start.separation)
 }
 
-// Whether this counts the whole doublings from a tenth of the last row's step to that row.
-spec fn Growth.is_true_of(self, rows: [Row]) -> Bool {
-  rows.last() is some(last) and @to == last.step and @from == @to / 10 and any early in rows {
-    early.step == @from
-      and last.separation.has_doubled(@doublings, early.separation)
-      and not last.separation.has_doubled(@doublings + 1, early.separation)
+// Whether it doubled 10 times or more after that.
+pub spec fn grows_late(rows: [Row]) -> Bool {
+  rows.first_where(row => row.step == span(rows) / 10) is some(tenth)
+    and rows.last() is some(last)
+    and last.separation.has_doubled(10, tenth.separation)
+}
+
+spec fn Growth.is_early_in(self, rows: [Row]) -> Bool {
+  @from == 0 and @to == span(rows) / 10 and any tenth in rows { @counts_up_to(tenth, rows) }
+}
+
+spec fn Growth.is_late_in(self, rows: [Row]) -> Bool {
+  @from == span(rows) / 10 and rows.last() is some(last) and @counts_up_to(last, rows)
+}
+
+// Whether this counts the whole doublings from one of the rows to `later`.
+spec fn Growth.counts_up_to(self, later: Row, rows: [Row]) -> Bool {
+  @to == later.step and any earlier in rows {
+    earlier.step == @from
+      and later.separation.has_doubled(@doublings, earlier.separation)
+      and not later.separation.has_doubled(@doublings + 1, earlier.separation)
   }
 }
 

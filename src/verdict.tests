@@ -15,11 +15,23 @@ fn row_at(step: Size, separation: Str, rounding: Str = "0", energy: Str = "0") -
 }
 
 test "ten doublings after a tenth of the span are unstable, and anything less isn't" {
-  rows: List<Row> = [row_at(0, "1e-9"), row_at(2, "3"), row_at(5, "100")]
+  rows: List<Row> = [row_at(0, "1e-3"), row_at(2, "3"), row_at(5, "100")]
   expect Verdict.of(rows + [row_at(29, "3072")])
     == :unstable(Growth { doublings: 10, from: 2, to: 29 })
   expect Verdict.of(rows + [row_at(29, "3071.999")])
     == :no_sign(Growth { doublings: 9, from: 2, to: 29 })
+}
+
+test "twenty doublings in the first tenth replace no sign of instability, and no other verdict" {
+  (tenth, last, expected) = each(
+    ("1048575.9", row_at(29, "1e7"), Verdict.no_sign(Growth { doublings: 3, from: 2, to: 29 })),
+    ("1048576", row_at(29, "1e7"), Verdict.grew_early(Growth { doublings: 20, from: 0, to: 2 })),
+    ("3e9", row_at(29, "3071e9"), Verdict.grew_early(Growth { doublings: 31, from: 0, to: 2 })),
+    ("3e9", row_at(29, "3072e9"), Verdict.unstable(Growth { doublings: 10, from: 2, to: 29 })),
+    ("3e9", row_at(29, "3e9", rounding: "1e9"), Verdict.rounding_too_close),
+    ("3e9", row_at(29, "3e9", energy: "0.02"), Verdict.energy_changed),
+  )
+  expect Verdict.of([row_at(0, "1"), row_at(2, tenth), last]) == expected
 }
 
 test "any row can leave it undecided, by exact values, and rounding comes before energy" {

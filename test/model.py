@@ -51,6 +51,7 @@ OUTCOMES = [
     "No sign of instability: 0 doublings",
     "No sign of instability: 1 doubling ",
     "No sign of instability: 9 doublings",
+    "Undecided: 20 doublings by",
     "The whole run may need",
     "and 0 integer bits,",
     "and 1 integer bit,",
@@ -312,10 +313,18 @@ def twin_section(stars, trials, reference, options):
         yield from verdict(separation, n, trials, reference, options)
 
 
+def whole_doublings(separation, start, end):
+    return max(d for d in range(500) if separation[end] >= (2**d) ** 2 * separation[start])
+
+
 def verdict(separation, n, trials, reference, options):
     a = n // 10
-    doublings = max(d for d in range(500) if separation[n] >= (2**d) ** 2 * separation[a])
+    early, doublings = whole_doublings(separation, 0, a), whole_doublings(separation, a, n)
     times = f"from t = {time_at(a, options)} to t = {time_at(n, options)}"
+    if doublings < 10 and early >= 20:
+        growth = f"{early} doublings by t = {time_at(a, options)}"
+        yield f"Undecided: {growth}, and few after. Try fewer --steps."
+        return
     if doublings < 10:
         yield f"No sign of instability: {counted(doublings, 'doubling')} {times}."
         return
@@ -463,6 +472,20 @@ def unstable_case(rng):
     return [row.split(",") for row in rows.split()], precisions, options
 
 
+def flung_case(rng):
+    """A light star is flung out of a binary at once, and only drifts after that."""
+    rows = f"1,0,0,0,0,0.5,0 1,-2,0,0,0,-0.5,0 1e-15,{rng.uniform(0.001, 0.002):.4f},0,0,0,0.5,0"
+    options = {
+        "dt": "0.1",
+        "steps": rng.randint(5, 40),
+        "tolerance": "0.1",
+        "integer-bits": 30,
+        "softening": "0",
+        "gravity": "1",
+    }
+    return [row.split(",") for row in rows.split()], [8, 130], options
+
+
 def turning_case(rng):
     """Two stars that part and turn back may only reach 1 halfway through a step."""
     axis, place, rows = rng.randrange(3), rng.choice(["0.7", "0.75", "0.8"]), []
@@ -512,6 +535,7 @@ if __name__ == "__main__":
         lined_up_case: 300,
         faint_case: 300,
         unstable_case: 60,
+        flung_case: 40,
         turning_case: 20,
     }
     cases = [(make, random.Random(seed)) for make, count in counts.items() for seed in range(count)]

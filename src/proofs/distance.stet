@@ -51,3 +51,12 @@ proof fn spares_earlier_places(error: Distance, earlier: Int, later: Int) {
   require 0 <= earlier <= later
   claim if error.spares(later) { error.spares(earlier) }
 }
+
+proof fn has_doubled_fewer_times(larger: Distance, smaller: Distance, fewer: Int, more: Int) {
+  require smaller.squared.top() >= 0, fewer >= 0
+  claim if fewer <= more and larger.has_doubled(more, smaller) {
+    larger.has_doubled(fewer, smaller)
+  }
+
+  if fewer <= more { big.power_of_two_is_monotonic(2 * fewer, 2 * more) }
+}
