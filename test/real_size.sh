@@ -46,6 +46,11 @@ expect_text 'No sign of instability: 0 doublings'
   --nudge 1e-20 > out
 expect_text 'Unstable: '
 
+# Eight bits depart long before the growth that's measured, so no estimate follows the verdict.
+"$PROGRAM" three.csv --bits 8,128 --dt 0.001 --steps 60000 --tolerance 0.001 --softening 0.05 \
+  --nudge 1e-20 | tail -n 1 > out
+expect_text 'Unstable: 35 doublings'
+
 "$PROGRAM" three.csv --bits 3000,20000 --dt 0.001 --steps 20 --tolerance 1e-1000 \
   --nudge 1e-5000 > out
 expect_text 'No sign of instability: 0 doublings'
