@@ -3,6 +3,7 @@ import ./energy
 import ./experiment { Row }
 import ./fraction { Fraction }
 import ./study { Study }
+import ./trial { has_strayed }
 
 // How often the separation doubled between two steps.
 pub data Growth { doublings: Size, from: Size, to: Size }
@@ -97,6 +98,16 @@ spec fn Growth.counts_up_to(self, later: Row, rows: [Row]) -> Bool {
 // If only the reference was good enough, this estimates the fractional bits that would have kept
 // the next finest precision from departing: one for each doubling that was still to come.
 pub fn Growth.bits_needed(self, study: Study) -> Int? {
+  // The rate is never applied to steps before those that it was measured over.
+  claim (result is not none)
+    == (study.recommended() is some(run)
+      and run.word() == study.reference.word()
+      and study.trials.last() is some(next)
+      and next.departure is not none
+      and every step in 0..@from {
+        not has_strayed(next.run, study.reference, step, study.plan.tolerance)
+      })
+
   if (try study.recommended()).word() != study.reference.word() { return none }
   next_finest = study.trials[study.trials.size - 1]
   steps_left = study.plan.steps - (try next_finest.departure)
