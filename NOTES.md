@@ -66,8 +66,8 @@ None.
   section, so there can be a verdict though the reference overflows later and nothing is recommended.
 - A nudge that the reference's precision rounds away leaves a separation of 0. Any rounding, even 0,
   is a tenth of that or more, so the verdict is "Undecided".
-- The bits are estimated if the next finest precision departed, even if it went on to overflow, and
-  not if it only overflowed. An estimate of 1 reads "1 fractional bit".
+- The bits are estimated if the next finest precision departed at a tenth of the span or later, even
+  if it went on to overflow, and not if it only overflowed. An estimate of 1 reads "1 fractional bit".
 - Precisions may come in any order, and a repeated one counts once. Stars are numbered from 1.
 - There has to be a star. Masses and dt are positive, and the tolerance, ε and G aren't negative.
   Other CSV columns are ignored, and only they may share a name.

@@ -166,7 +166,8 @@ The verdict is the first of these that applies, going by exact values:
 
 If it's unstable, the reference is recommended and the next finest precision departed, the last line
 estimates the bits that you need: that precision's, one more, and one for each doubling that the same
-rate would bring between its departure and the last step.
+rate would bring between its departure and the last step. There's no estimate if it departed before
+the row at a tenth of the span, since the rate wasn't measured there.
 
 Its limits:
 - One nudge can miss an instability. It moves the stars along one line, and the run may be too short

@@ -99,17 +99,23 @@ spec fn Growth.counts_up_to(self, later: Row, rows: [Row]) -> Bool {
 // the next finest precision from departing: one for each doubling that was still to come.
 pub fn Growth.bits_needed(self, study: Study) -> Int? {
   // The rate is never applied to steps before those that it was measured over.
-  claim (result is not none)
-    == (study.recommended() is some(run)
-      and run.word() == study.reference.word()
-      and study.trials.last() is some(next)
-      and next.departure is not none
-      and every step in 0..@from {
-        not has_strayed(next.run, study.reference, step, study.plan.tolerance)
-      })
+  claim (result is not none) == (needs_reference(study) and departs_no_sooner(study, @from))
 
   if (try study.recommended()).word() != study.reference.word() { return none }
   next_finest = study.trials[study.trials.size - 1]
-  steps_left = study.plan.steps - (try next_finest.departure)
+  departure = try next_finest.departure
+  if departure < @from { return none }
+  steps_left = study.plan.steps - departure
   next_finest.run.word().fraction_bits + 1 + @doublings * steps_left / (@to - @from)
+}
+
+spec fn needs_reference(study: Study) -> Bool {
+  study.recommended() is some(run) and run.word() == study.reference.word()
+}
+
+// Whether the next finest precision departed, and was within the tolerance before this step.
+spec fn departs_no_sooner(study: Study, first: Int) -> Bool {
+  study.trials.last() is some(next) and next.departure is not none and every step in 0..first {
+    not has_strayed(next.run, study.reference, step, study.plan.tolerance)
+  }
 }

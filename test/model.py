@@ -331,7 +331,9 @@ def verdict(separation, n, trials, reference, options):
 
     yield f"Unstable: {doublings} doublings {times}."
     departed = departure(trials[-1], reference, options)
-    if recommended(trials, reference, options) is reference and departed is not None:
+    if departed is None or departed < a:
+        return
+    if recommended(trials, reference, options) is reference:
         to_come = Fraction(doublings * (options["steps"] - departed), n - a)
         bits = math.floor(trials[-1].bits + 1 + to_come)
         yield f"The whole run may need about {counted(bits, 'fractional bit')}."
