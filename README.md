@@ -263,12 +263,12 @@ With `--trim`:
 - Each square root in a step or an energy is checked, since the library's isn't proved. A wrong one
   would stop the program.
 - An energy change is worked out between two bounds, which are tightened until both give the same two
-  digits.
+  digits. If its terms have to be merged for that, each common divisor is checked, as the roots are.
 - Each run in `--bits` is taken back to its start before the report is printed, and the program would
   stop if one didn't get there. It's proved that this skips no run and no step.
 
 ### Only tested
-- That the program finishes without crashing.
+- That the program finishes without crashing, and isn't held up by an energy change of exactly 0.
 - That the updates amount to gravity: against steps worked by hand and a Kepler orbit.
 - Reading the stars and the options other than `--bits`, refusing bad ones, and passing each to the
   simulation.

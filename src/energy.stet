@@ -1,10 +1,11 @@
 // How much a run's energy has changed since its start.
-import big { power }
+import big { Integer, power }
 import ./bounds { Bounds }
 import ./fraction { Fraction }
 import ./leapfrog { Leapfrog, State }
-import ./ratio { Ratio, order_is_transitive }
+import ./ratio { Ratio, sums_regroup }
 import ./run { Run }
+import ./tally { Tally }
 import ./vector { Axis, Vector, total_along }
 
 const first_try_bits = 128
@@ -20,9 +21,16 @@ pub fn is_too_much(change: Fraction) -> Bool {
 pub fn energy_change(run: Run, constant: Fraction) -> Fraction {
   claim stands_for(result, exact_change(run.leapfrog, constant, run.start, run.state))
 
-  var bits: Size = first_try_bits
+  var bits: Size = first_try_bits, tallies: Tallies? = none
   loop {
-    if enclose_change(run, constant, bits) is some(change) and is_settled(change) {
+    invariant if tallies is some(exact) { exact.come_to(all_sums(run, constant)) }
+
+    found = match tallies {
+      none => enclose_change(run, constant, bits)
+      some(exact) => exact.enclose_change(bits)
+    }
+
+    if found is some(change) and is_settled(change) {
       proof settled_bounds_decide(
         change,
         exact_change(run.leapfrog, constant, run.start, run.state),
@@ -30,9 +38,17 @@ pub fn energy_change(run: Run, constant: Fraction) -> Fraction {
       return change.high
     }
 
-    // With enough bits nothing is rounded, which settles even a tie.
+    // An exact 0 or a tie only settles once nothing is rounded, which would take millions of bits
+    // if like terms weren't merged. That needs memory for every pair, so more bits are tried first.
+    if tallies is none and bits > telling_bits(run, constant) { tallies = Tallies(run, constant) }
     bits *= 2
   }
+}
+
+// Roughly the bits that would show the smallest change that a pair's term can make.
+fn telling_bits(run: Run, constant: Fraction) -> Int {
+  sample = term(run.leapfrog, constant, run.start, run.leapfrog.masses.size - 1, 0)
+  2 * sample.denominator.magnitude.bit_length()
 }
 
 fn is_settled(change: Bounds) -> Bool {
@@ -65,16 +81,68 @@ fn enclose_change(run: Run, constant: Fraction, bits: Size) -> Bounds? {
     }
   }
 
-  size = change.abs()
-  spec total = sums(run.leapfrog, constant, run.start, run.state, run.leapfrog.masses.size, 0)
-  proof no_change_is_zero(size, total.change, total.scale)
-  if size.high.sign() == 0 { return Bounds.zero() }
-  if scale.high.sign() == 0 {
-    panic("stars with one velocity and no U keep it, or collide")
+  relative(change, scale)
+}
+
+fn relative(change: Bounds, scale: Bounds) -> Bounds? {
+  claim every total: Sums {
+    if total.are_in(change, scale) and result is some(found) { found.encloses(total.relative()) }
+  } by {
+    no_change_is_zero(change.abs(), total.change, total.scale)
   }
 
+  size = change.abs()
+  if size.high.sign() == 0 { return Bounds.zero() }
+  if scale.high.sign() == 0 { panic("stars with one velocity and no U coast or collide") }
   if scale.low.sign() <= 0 { return none }
   size.over(scale)
+}
+
+// The change and its divisor, with their terms grouped by root.
+data Tallies { change: Tally, scale: Tally }
+
+fn Tallies.new(run: Run, constant: Fraction) -> Tallies {
+  claim result.come_to(all_sums(run, constant))
+
+  var change = Tally(Fraction.whole(0))
+  var scale = Tally(bulk_energy(run.leapfrog, run.start).negated())
+  for star in 0..run.leapfrog.masses.size {
+    for other in 0..star + 1 {
+      invariant Tallies { change, scale }.come_to(
+        sums(run.leapfrog, constant, run.start, run.state, star, other)
+      )
+
+      before = term(run.leapfrog, constant, run.start, star, other)
+      after = term(run.leapfrog, constant, run.state, star, other)
+      first_root = root_between(run.leapfrog, run.start, star, other)
+      prove Ratio.of(before.abs()) == Ratio.of(before).abs()
+      prove Ratio.of(before.negated()) == Ratio.of(before).negated()
+      scale.add(first_root, before.abs())
+      change.add(root_between(run.leapfrog, run.state, star, other), after)
+      change.add(first_root, before.negated())
+
+      spec earlier = sums(run.leapfrog, constant, run.start, run.state, star, other)
+      proof sums_regroup(earlier.change, Ratio.of(after), Ratio.of(before).negated())
+    }
+  }
+
+  Tallies { change, scale }
+}
+
+// Returns none if there are too few bits to tell the change or its divisor from 0.
+fn Tallies.enclose_change(self, bits: Size) -> Bounds? {
+  claim every total: Sums {
+    if @come_to(total) and result is some(found) { found.encloses(total.relative()) }
+  } by {
+    no_change_is_zero(@change.enclose(bits).abs(), total.change, total.scale)
+  }
+
+  // A change of 0 can still need many bits, at which the divisor would be slow.
+  change = @change.enclose(bits)
+  size = change.abs()
+  if size.high.sign() == 0 { return Bounds.zero() }
+  if size.low.sign() == 0 { return none }
+  relative(change, @scale.enclose(bits))
 }
 
 // K - U has a term for each pair of stars, and one for each star with itself, which is its p² / 2m.
@@ -84,10 +152,14 @@ fn term(leapfrog: Leapfrog, constant: Fraction, state: State, star: Size, other:
   (bits, mass) = (leapfrog.word.fraction_bits, leapfrog.masses[star])
   if other == star { return kinetic_energy(state.momenta[star], mass, bits) }
 
-  root = leapfrog.gravity.root(state.positions[star], state.positions[other])
+  root = root_between(leapfrog, state, star, other)
   if root.is_zero() { return Fraction.whole(0) }
   pull = constant.times(mass).times(leapfrog.masses[other])
   pull.shifted(bits).over(Fraction.from_integer(root)).negated()
+}
+
+fn root_between(leapfrog: Leapfrog, state: State, star: Size, other: Size) -> Integer {
+  leapfrog.gravity.root(state.positions[star], state.positions[other])
 }
 
 // Returns P² / 2M, which is the part of K that's only the cluster's motion as a whole.
@@ -143,8 +215,7 @@ pub spec fn exact_change(
   state: State,
 ) -> Ratio {
   opaque
-  total = sums(leapfrog, constant, start, state, leapfrog.masses.size, 0)
-  total.change.abs().over(total.scale)
+  sums(leapfrog, constant, start, state, leapfrog.masses.size, 0).relative()
 }
 
 // The change in K - U, and K + U - P² / 2M at the start.
@@ -152,6 +223,16 @@ spec data Sums { change: Ratio, scale: Ratio }
 
 spec fn Sums.are_in(self, change: Bounds, scale: Bounds) -> Bool {
   change.encloses(@change) and scale.encloses(@scale)
+}
+
+spec fn Sums.relative(self) -> Ratio { @change.abs().over(@scale) }
+
+spec fn Tallies.come_to(self, total: Sums) -> Bool {
+  @change.comes_to(total.change) and @scale.comes_to(total.scale)
+}
+
+spec fn all_sums(run: Run, constant: Fraction) -> Sums {
+  sums(run.leapfrog, constant, run.start, run.state, run.leapfrog.masses.size, 0)
 }
 
 // Adds up the terms that come before (star, other).

@@ -60,6 +60,9 @@ test "bounds enclose the plain sum at any bits, and meet at enough" (
 
   expect enclose_change(run, laws.gravity, 10_000) is some(tight)
     and not tight.high.exceeds(tight.low)
+  expect Tallies(run, laws.gravity).enclose_change(10_000) is some(tallied)
+    and tallied.low.minus(exact).sign() == 0
+    and tallied.high.minus(exact).sign() == 0
   expect energy_change(run, laws.gravity).to_scientific() == exact.to_scientific()
 }
 

@@ -36,6 +36,10 @@ pub spec fn Ratio.is_at_most(self, other: Ratio) -> Bool {
   @top * other.bottom <= other.top * @bottom
 }
 
+pub spec fn Ratio.equals(self, other: Ratio) -> Bool {
+  @is_at_most(other) and other.is_at_most(self)
+}
+
 pub proof fn order_is_transitive(low: Ratio, middle: Ratio, high: Ratio) {
   claim if low.is_at_most(middle) and middle.is_at_most(high) { low.is_at_most(high) }
 }
@@ -48,4 +52,26 @@ pub proof fn adding_keeps_order(low: Ratio, high: Ratio, term: Ratio) {
 pub proof fn dividing_keeps_order(low: Ratio, high: Ratio, small: Ratio, large: Ratio) {
   require low.top >= 0, small.top > 0, low.is_at_most(high), small.is_at_most(large)
   claim large.top > 0 and low.over(large).is_at_most(high.over(small))
+}
+
+pub proof fn sums_regroup(first: Ratio, second: Ratio, third: Ratio) {
+  claim first.plus(second).plus(third) == first.plus(second.plus(third))
+  claim first.plus(second).plus(third) == first.plus(third).plus(second)
+}
+
+pub proof fn equality_is_transitive(one: Ratio, middle: Ratio, other: Ratio) {
+  require one.equals(middle), middle.equals(other)
+  claim one.equals(other)
+
+  order_is_transitive(one, middle, other)
+  order_is_transitive(other, middle, one)
+}
+
+pub proof fn adding_keeps_equality(one: Ratio, other: Ratio, term: Ratio) {
+  require one.equals(other)
+  claim one.plus(term).equals(other.plus(term)) and term.plus(one).equals(term.plus(other))
+
+  adding_keeps_order(one, other, term)
+  adding_keeps_order(other, one, term)
+  prove one.plus(term) == term.plus(one) and other.plus(term) == term.plus(other)
 }
