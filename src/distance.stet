@@ -71,7 +71,6 @@ pub fn Distance.doublings_from(self, smaller: Distance) -> Size {
   claim @has_doubled(result, smaller) and not @has_doubled(result + 1, smaller)
   claim every count: Size { @has_doubled(count, smaller) == (count <= result) } by {
     has_doubled_fewer_times(self, smaller, count, result)
-    has_doubled_fewer_times(self, smaller, result + 1, count)
   }
 
   var doublings: Size = 0

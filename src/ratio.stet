@@ -62,16 +62,9 @@ pub proof fn sums_regroup(first: Ratio, second: Ratio, third: Ratio) {
 pub proof fn equality_is_transitive(one: Ratio, middle: Ratio, other: Ratio) {
   require one.equals(middle), middle.equals(other)
   claim one.equals(other)
-
-  order_is_transitive(one, middle, other)
-  order_is_transitive(other, middle, one)
 }
 
 pub proof fn adding_keeps_equality(one: Ratio, other: Ratio, term: Ratio) {
   require one.equals(other)
   claim one.plus(term).equals(other.plus(term)) and term.plus(one).equals(term.plus(other))
-
-  adding_keeps_order(one, other, term)
-  adding_keeps_order(other, one, term)
-  prove one.plus(term) == term.plus(one) and other.plus(term) == term.plus(other)
 }

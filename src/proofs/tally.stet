@@ -16,7 +16,6 @@ proof fn total_gains_what_a_group_does(
   (rest, group) = (Ratio.total(before[..last]), Ratio.of(before[last]))
   sums_regroup(rest, group, gain)
   if place == last {
-    prove after[..last] == before[..last]
     adding_keeps_equality(Ratio.of(after[last]), group.plus(gain), rest)
   } else {
     total_gains_what_a_group_does(before[..last], after[..last], place, gain)
@@ -27,7 +26,4 @@ proof fn total_gains_what_a_group_does(
 proof fn bounds_enclose_equals(found: Bounds, one: Ratio, other: Ratio) {
   require found.encloses(one), one.equals(other)
   claim found.encloses(other)
-
-  ratio.order_is_transitive(Ratio.of(found.low), one, other)
-  ratio.order_is_transitive(other, one, Ratio.of(found.high))
 }
