@@ -177,8 +177,8 @@ Its limits:
 - Stable stars can be called "Unstable" after one close pass, or if `--dt` is too long, so try a
   shorter one too.
 - The energy is the whole cluster's, so heavy stars can hide a step that's too long for a light one.
-- The bits are only estimated, since the rate needn't hold. Add them to `--bits`, with a much finer
-  reference, and run again.
+- The bits are only estimated, and can be too few, since the rate needn't hold. Add them to `--bits`,
+  with a much finer reference, and run again.
 - The energy is only worked out at the rows, so a change that comes and goes between them isn't seen.
 
 It costs six passes forward over the span: two to find its end, and one for each of the four runs. If
@@ -252,6 +252,8 @@ With `--nudge`:
 - Otherwise it prints "Unstable" just when the separation doubles 10 times or more after the first
   tenth of the span. If it doesn't, you're told to try fewer steps just when it doubled 20 times or
   more within that tenth, and else "No sign of instability". The doublings are counted exactly.
+- An estimate of bits is only worked out if the reference is recommended, and the next finest
+  precision departed, but not before the growth that was measured.
 
 With `--trim`:
 - The trimmed word has its run's fractional bits, and is never longer than the untrimmed one. That
@@ -274,7 +276,8 @@ With `--trim`:
   simulation.
 - Printing the report: its tables and which steps get a row, the word length and the trimmed integer
   bits, the final stars, and which cause of an overflow is named when there are several.
-- Which exit code you get, the estimate of bits, and every warning except the check run's departure.
+- Which exit code you get, the estimate's figure and its line, and every warning except the check
+  run's departure.
 - That a final velocity, as it's printed, gives back the very momentum that's stored.
 - That the rule for warning of the reference's own rounding catches a reference that's off by more
   than the tolerance. That's only tried where gravity is too weak to magnify an error.

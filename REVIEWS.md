@@ -1,4 +1,6 @@
 # Reviews
+The slow nudge and cases 1, 3, 4 and 10 have since been fixed, and the question on `--trim` is settled.
+The owner has left the other cases as they are.
 
 ## 2027-01-08, a second review, at fb3c0fa
 **One bug, of speed, on rare input. No wrong answer found.**
