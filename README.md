@@ -40,6 +40,7 @@ Recommended: 64 fractional bits, with a word length of 80.
 ```
 
 The stars come from a CSV file, or `-` for standard input, with the columns `mass,x,y,z,vx,vy,vz`.
+Other columns are ignored, and the report numbers the stars from 1.
 Numbers such as `0.1` and `6.674e-11` are read exactly.
 
 | Option | Meaning | Default |
