@@ -186,6 +186,11 @@ It costs six passes forward over the span: two to find its end, and one for each
 the span is the whole run, expect two to three times as long as without it. 100 stars for 1,000 steps
 at six precisions went from 51 seconds to 93. An earlier end costs less, in proportion.
 
+## The final stars
+`--final-stars` ends the report with the reference's last positions and velocities. They show the
+decimal places that are stored, and far fewer may have survived. With `--bits 59,64`, the first
+example gives star 1's x to 22 places, and only 5 of them agree with a run at 256 bits.
+
 ## The arithmetic
 A run stores each star's position and momentum, rounded to its precision. A step is a leapfrog:
 
