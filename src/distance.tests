@@ -1,6 +1,4 @@
-import ./helpers { number }
-
-fn distance(text: Str) -> Distance { Distance { squared: number(text).times(number(text)) } }
+import ./helpers { distance, number }
 
 fn at_rest(take positions: List<Vector>) -> State {
   State { momenta: List.filled(positions.size, Vector.of(0, 0, 0)), positions }

@@ -1,20 +1,12 @@
-import ./helpers { SmallCluster, cluster, number, physics, small_cluster }
+import ./helpers { SmallCluster, cluster, number, physics, plan_for, small_cluster }
 import ./leapfrog { Physics }
-import ./precisions { Precisions }
 import ./run { Stop }
 
 // Stars that don't attract each other take 20 steps of 2, in sixteenths that stay below 8.
 fn drifting(rows: [Str], nudge: Str, tolerance: Str = "100") -> Experiment {
-  study = Study.conduct(Plan {
-    stars: cluster(rows),
-    physics: Physics { ..physics(dt: "2"), gravity: number("0") },
-    steps: 20,
-    tolerance: number(tolerance),
-    integer_bits: 3,
-    precisions: Precisions { bits: [0, 4] },
-  })
-
-  Experiment.conduct(study, number(nudge))
+  laws = Physics { ..physics(dt: "2"), gravity: number("0") }
+  plan = plan_for(cluster(rows), "0,4", laws, steps: 20, tolerance: tolerance, integer_bits: 3)
+  Experiment.conduct(Study.conduct(plan), number(nudge))
 }
 
 test "star k moves by the nudge over k, and backward if k is even" {
@@ -26,15 +18,7 @@ test "star k moves by the nudge over k, and backward if k is even" {
 
 // Gravity only feels offsets, so an instability could hide in a group that moved as one.
 test "the twin starts with every star moved, and no two alike" (stars: SmallCluster) {
-  study = Study.conduct(Plan {
-    stars: small_cluster(stars),
-    physics: physics(dt: "1"),
-    steps: 0,
-    tolerance: number("1"),
-    integer_bits: 15,
-    precisions: Precisions { bits: [0, 64] },
-  })
-
+  study = Study.conduct(plan_for(small_cluster(stars), "0,64", physics(dt: "1"), tolerance: "1"))
   twins = Experiment.conduct(study, number("1e-6")).twins
   (plain, nudged) = (twins.reference.run.start.positions, twins.twin.run.start.positions)
   for star in 0..stars.size {

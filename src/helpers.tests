@@ -1,14 +1,32 @@
 // Helpers that the tests of several modules share.
+import ./distance { Distance }
 import ./fraction { Fraction }
 import ./leapfrog { Physics }
+import ./precisions { Precisions }
 import ./stars { Star }
+import ./study { Plan }
+import ./word { Bits }
 
 pub fn number(text: Str) -> Fraction { Fraction.parse(text) else panic("not a number") }
+
+pub fn distance(text: Str) -> Distance { Distance { squared: number(text).times(number(text)) } }
 
 pub fn cluster(rows: [Str]) -> List<Star> { stars.parse("mass,x,y,z,vx,vy,vz\n{rows.join("\n")}") }
 
 pub fn physics(dt: Str, softening: Str = "0") -> Physics {
   Physics { gravity: number("1"), softening: number(softening), dt: number(dt) }
+}
+
+pub fn plan_for(
+  take stars: List<Star>,
+  bits: Str,
+  laws: Physics,
+  steps: Size = 0,
+  tolerance: Str = "0",
+  integer_bits: Bits = 15,
+) -> Plan {
+  precisions = Precisions.read(bits) else panic("not precisions")
+  Plan { stars, physics: laws, steps, tolerance: number(tolerance), integer_bits, precisions }
 }
 
 // A star that tests can generate. Its numbers are in tenths.

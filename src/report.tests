@@ -1,6 +1,5 @@
 import ./fraction { Fraction }
-import ./helpers { number, physics }
-import ./precisions { Precisions }
+import ./helpers { number, physics, plan_for }
 import ./stars { Star }
 import ./vector { Vector }
 
@@ -17,15 +16,7 @@ test "a final velocity gives back the very momentum that's stored" (drawn: Drawn
     Star { mass, x: zero, y: zero, z: zero, vx: velocity[0], vy: velocity[1], vz: velocity[2] }
   })
 
-  study = Study.conduct(Plan {
-    stars,
-    physics: physics(dt: "1"),
-    steps: 0,
-    tolerance: zero,
-    integer_bits: 15,
-    precisions: Precisions { bits: [Int(coarse), bits] },
-  })
-
+  study = Study.conduct(plan_for(stars, "{coarse},{bits}", physics(dt: "1")))
   text = final_stars(study)
   for index, star in stars {
     cells = text.lines()[2 + index].words().list()

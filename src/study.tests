@@ -1,15 +1,9 @@
-import ./helpers { cluster, number, physics }
+import ./helpers { cluster, number, physics, plan_for }
 
 // Studies a lone star that starts at the origin, in words that hold numbers below 8.
-fn lone_star(speed: Str, bits: Str, steps: Size, tolerance: Str) -> Study {
-  Study.conduct(Plan {
-    stars: cluster(["1, 0,0,0, {speed},0,0"]),
-    physics: physics(dt: "2"),
-    steps,
-    tolerance: number(tolerance),
-    integer_bits: 3,
-    precisions: Precisions.read(bits) else panic("not precisions"),
-  })
+pub fn lone_star(speed: Str, bits: Str, steps: Size, tolerance: Str) -> Study {
+  stars = cluster(["1, 0,0,0, {speed},0,0"])
+  Study.conduct(plan_for(stars, bits, physics(dt: "2"), steps, tolerance, integer_bits: 3))
 }
 
 fn Study.recommended_bits(self) -> Size? { (try @recommended()).word().fraction_bits }
@@ -41,11 +35,8 @@ test "checkpoints are evenly spaced, and include the start and the last step" {
 
 test "a checkpoint keeps the worst error so far, though the runs have come back together" {
   // The star starts 1/8 off, is 0 off after one step, and then falls behind by 1/8 in each.
-  study = Study.conduct(Plan {
-    ..lone_star("0", "2,8", steps: 4, tolerance: "1").plan,
-    stars: cluster(["1, 0,-0.125,0, 0,0.0625,0"]),
-  })
-
+  stars = cluster(["1, 0,-0.125,0, 0,0.0625,0"])
+  study = Study.conduct(plan_for(stars, "2,8", physics(dt: "2"), steps: 4, tolerance: "1"))
   errors = study.checkpoints.filter_map(checkpoint => checkpoint.worst_errors[0])
   expect "{errors}" == "[1.2e-1, 1.2e-1, 1.2e-1, 2.5e-1, 3.8e-1]"
 }
@@ -55,7 +46,7 @@ test "the reference is too coarse only if its rounding could pass the tolerance"
   // So each limit is just above (7 + 24 / mass) / 32 × √3.
   (lightest, limit, below) = each(("100", "0.3919", "0.3918"), ("0.5", "2.977", "2.9769"))
   stars = cluster(["200, 0,0,0, 0,0,0", "{lightest}, 1,0,0, 0,0,0"])
-  plan = Plan { ..lone_star("0", "2,4", steps: 3, tolerance: limit).plan, stars }
+  plan = plan_for(stars, "2,4", physics(dt: "2"), steps: 3, tolerance: limit)
   expect not plan.has_coarse_reference()
   expect Plan { ..plan, tolerance: number(below) }.has_coarse_reference()
 }
@@ -67,13 +58,9 @@ test "a reference that freezes a star which should pass the tolerance is called 
     ("1000, 0,0,0, 0.0037,0.0037,0.0037", 0, "4,8", "1", 100, "0.2"),
     ("1, 0,0,0, 0,0,0", 20, "4,8", "1", 10, "0.5"),
   )
-  plan = Plan {
-    ..lone_star("0", bits, steps: steps, tolerance: tolerance).plan,
-    stars: cluster([star, "1, 100,0,0, 0,0,0\n".repeat(others)]),
-    physics: Physics { ..physics(dt: dt, softening: "1"), gravity: number("18") },
-  }
-
-  expect plan.has_coarse_reference()
+  stars = cluster([star, "1, 100,0,0, 0,0,0\n".repeat(others)])
+  laws = Physics { ..physics(dt: dt, softening: "1"), gravity: number("18") }
+  expect plan_for(stars, bits, laws, steps, tolerance).has_coarse_reference()
 }
 
 type UpTo20 = Int where 0 <= it <= 20
@@ -92,18 +79,9 @@ test "a reference is called coarse whenever its rounding does pass the tolerance
   (x, v) = (unit.times(Fraction.whole(offset)), unit.times(Fraction.whole(speed)))
   (zero, one) = (Fraction.whole(0), Fraction.whole(1))
   crowd = List.filled(others, Star { mass, x: one, y: one, z: one, vx: zero, vy: zero, vz: zero })
-  plan = Plan {
-    stars: [Star { mass, x, y: x, z: x, vx: v, vy: v, vz: v }] + crowd,
-    physics: Physics {
-      gravity: unit.times(Fraction.whole(8 * Int(pull))).over(mass.times(mass)),
-      softening: one,
-      dt: one,
-    },
-    steps,
-    tolerance: zero,
-    integer_bits: 15,
-    precisions: Precisions { bits: [24, 128] },
-  }
+  stars = [Star { mass, x, y: x, z: x, vx: v, vy: v, vz: v }] + crowd
+  gravity = unit.times(Fraction.whole(8 * Int(pull))).over(mass.times(mass))
+  plan = plan_for(stars, "24,128", Physics { gravity, softening: one, dt: one }, steps)
 
   error = Study.conduct(plan).trials[0].worst_error.squared
   root = error.numerator.mul(error.denominator).magnitude.sqrt().to_integer()

@@ -1,15 +1,11 @@
-import ./distance { Distance }
-import ./helpers { cluster, number, physics }
-import ./precisions { Precisions }
-import ./study { Plan }
-
-fn length(text: Str) -> Distance { Distance { squared: number(text).times(number(text)) } }
+import ./helpers { distance, number }
+import ./study { lone_star }
 
 fn row_at(step: Size, separation: Str, rounding: Str = "0", energy: Str = "0") -> Row {
   Row {
     step,
-    separation: length(separation),
-    rounding: length(rounding),
+    separation: distance(separation),
+    rounding: distance(rounding),
     energy_change: number(energy),
   }
 }
@@ -60,14 +56,6 @@ test "bits are only estimated if the reference is recommended, and the next fine
     (4, "0.5", none),               // They're recommended.
     (30, "0.5", none),              // The reference overflows too.
   )
-  study = Study.conduct(Plan {
-    stars: cluster(["1, 0,0,0, 0.1875,0,0"]),
-    physics: physics(dt: "2"),
-    steps,
-    tolerance: number(tolerance),
-    integer_bits: 3,
-    precisions: Precisions { bits: [0, 2, 8] },
-  })
-
+  study = lone_star("0.1875", "0,2,8", steps, tolerance)
   expect Growth { doublings: 12, from: 1, to: 10 }.bits_needed(study) == bits
 }
