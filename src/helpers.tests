@@ -7,11 +7,15 @@ import ./stars { Star }
 import ./study { Plan }
 import ./word { Bits }
 
+pub const header = "mass,x,y,z,vx,vy,vz"
+
 pub fn number(text: Str) -> Fraction { Fraction.parse(text) else panic("not a number") }
 
 pub fn distance(text: Str) -> Distance { Distance { squared: number(text).times(number(text)) } }
 
-pub fn cluster(rows: [Str]) -> List<Star> { stars.parse("mass,x,y,z,vx,vy,vz\n{rows.join("\n")}") }
+pub fn star_file(rows: [Text]) -> Text { "{header}\n{rows.join("\n")}\n" }
+
+pub fn cluster(rows: [Str]) -> List<Star> { stars.parse("{header}\n{rows.join("\n")}") }
 
 pub fn physics(dt: Str, softening: Str = "0") -> Physics {
   Physics { gravity: number("1"), softening: number(softening), dt: number(dt) }

@@ -11,72 +11,15 @@ const lone_star = "mass,x,y,z,vx,vy,vz\n1,0,0,0,0.1875,0,0\n"
 const triangle =
   "{header}1,1,0,0,0,0.76,0\n1,-0.5,0.866,0,-0.658,-0.38,0\n1,-0.5,-0.866,0,0.658,-0.38,0\n"
 
+// Runs the real main on a simulated machine that has these files.
+pub fn run_main(arguments: Str, input: Str = "", files: [(Str, [u8])] = []) -> CommandResult {
+  var ran: CommandResult? = none
+  scenarios.run(main, autostart: false, files: files, () => { ran = run_command(arguments, input) })
+  ran else panic("the command wasn't run")
+}
+
 fn with_tool(scene: fn()) {
   scenarios.run(main, autostart: false, files: [("lone.csv", lone_star)], scene)
-}
-
-test "a report has each precision's fate, and a recommendation" with scenarios {
-  expected = """
-    1 star, 20 steps of 2 to t = 40, tolerance 3
-
-    bits  word  worst error  digits  result
-       1     5        7.5e0       0  departs at step 9 (t = 18)
-       2     6        1.9e0       -  overflows at step 16 (t = 32): position of star 1
-       4     8            0     all  stays within tolerance
-       8    12            -       -  reference
-
-    Decimal digits that survive over time:
-    step   t  1 bit  2 bits  4 bits
-       0   0    all     all     all
-       2   4      0       0     all
-       4   8      0       0     all
-       6  12      0       0     all
-       8  16      0       0     all
-      10  20      0       0     all
-      12  24      0       0     all
-      14  28      0       0     all
-      16  32      0       -     all
-      18  36      0       -     all
-      20  40      0       -     all
-
-    Each run was then taken backward, which restored every starting bit.
-
-    Recommended: 4 fractional bits, with a word length of 8.
-
-    """
-  with_tool(() => {
-    expect run_command("lone.csv --bits 8,1,2,4 --dt 2 --steps 20 --tolerance 3 --integer-bits 3")
-      == CommandResult { stdout: expected }
-  })
-}
-
-test "every run is taken backward, even one that overflowed partway" with scenarios {
-  // The report panics unless each of the three runs has been brought back to its own start.
-  input = "{header}1,0,0,0,0.625,0,0\n"
-  command = "- --bits 0,8,32 --dt 2 --steps 3 --tolerance 0.01 --integer-bits 2"
-  expected = """
-    1 star, 3 steps of 2 to t = 6, tolerance 0.01
-
-    bits  word  worst error  digits  result
-       0     3       7.5e-1       -  departs at step 1 (t = 2); overflows at step 2 (t = 4): position of star 1
-       8    11            0     all  stays within tolerance
-      32    35            -       -  reference
-
-    Decimal digits that survive over time:
-    step  t  0 bits  8 bits
-       0  0     all     all
-       1  2       0     all
-       2  4       -     all
-       3  6       -     all
-
-    Each run was then taken backward, which restored every starting bit.
-
-    Recommended: 8 fractional bits, with a word length of 11.
-
-    """
-  with_tool(() => {
-    expect run_command(command, input: input) == CommandResult { stdout: expected }
-  })
 }
 
 test "recommending the reference comes with a warning" with scenarios {
@@ -295,62 +238,6 @@ test "a check run can depart at the start, and its bits take commas" with scenar
     command = "- --bits 8,1000 --dt 1 --steps 0 --tolerance 0"
     ran = run_command(command, input: "{header}1,1e-310,0,0,0,0,0")
     expect ran.stdout.contains("\nA check run at 1,064 bits departs from it at step 0 (t = 0).")
-  })
-}
-
-test "nothing is recommended when the reference overflows" with scenarios {
-  with_tool(() => {
-    ran = run_command("lone.csv --bits 1,8 --dt 2 --steps 30 --tolerance 99 --integer-bits 3")
-    expect ran.exit_code == 1
-    expect ran.stdout.contains("-  within tolerance until the reference overflows\n")
-    expect ran.stdout.contains("reference; overflows at step 22 (t = 44): position of star 1\n")
-    expect ran.stdout.ends_with("because the reference overflows. Try more --integer-bits.\n")
-  })
-}
-
-test "stars in one place need softening" with scenarios {
-  twins = "{header}1,0,0,0,0,0,0\n1,0,0,0,0,0,0\n"
-  command = "- --bits 4,8 --dt 1 --steps 5 --tolerance 1"
-  with_tool(() => {
-    ran = run_command(command, input: twins)
-    expect ran.exit_code == 1
-      and ran.stdout.ends_with("Try some --softening, or a finer precision.\n")
-    expect ran.stdout.contains("overflows at step 1 (t = 1): stars 1 and 2 collide\n")
-    expect run_command("{command} --softening 0.001", input: twins).exit_code == 0
-  })
-}
-
-test "a collision suggests a finer precision too" with scenarios {
-  // These stars only meet because both precisions round them to one place.
-  input = "{header}1,0,0,0,0,0,0\n1,0.001,0,0,0,0,0\n"
-  command = "- --bits 4,8 --dt 0.00001 --steps 1 --tolerance 1"
-  expected = """
-    2 stars, 1 step of 0.00001 to t = 0.00001, tolerance 1
-
-    bits  word  worst error  digits  result
-       4    20            0       -  within tolerance until the reference overflows
-       8    24            -       -  reference; overflows at step 1 (t = 0.00001): stars 1 and 2 collide
-
-    Decimal digits that survive over time:
-    step  t  4 bits
-       0  0     all
-
-    Each run was then taken backward, which restored every starting bit.
-
-    Nothing is recommended, because the reference overflows. Try some --softening, or a finer precision.
-
-    """
-  with_tool(() => {
-    expect run_command(command, input: input) == CommandResult { exit_code: 1, stdout: expected }
-  })
-}
-
-test "with no gravity, stars may share a place" with scenarios {
-  // Four bits put both stars at 0, which is well within the tolerance.
-  neighbors = "{header}1,0,0,0,0,0,0\n1,0.01,0,0,0,0,0\n"
-  with_tool(() => {
-    command = "- --bits 4,8,32 --dt 1 --steps 2 --tolerance 0.1 --gravity 0"
-    expect run_command(command, input: neighbors).stdout.contains("Recommended: 4 fractional bits")
   })
 }
 

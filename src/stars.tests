@@ -1,3 +1,5 @@
+import ./helpers { header }
+
 test "columns are found by name, and others are ignored" {
   stars = parse("name, vx, vy, vz, x, y, z, mass\r\nVega, 4, 5, 6e-2, -1, 2, 3, 0.5\r\n")
   expect "{stars}" == "[Star \{ mass: 0.5, x: -1, y: 2, z: 3, vx: 4, vy: 5, vz: 0.06 }]"
@@ -7,8 +9,6 @@ test "a cell can have a large exponent" {
   (mass, digits) = each(("1.989E+30", 31), ("2e30", 31), ("1e5000", 5001))
   expect "{parse("{header}\n{mass},0,0,0,0,0,0")[0].mass}".size == digits
 }
-
-const header = "mass,x,y,z,vx,vy,vz"
 
 fn problem(text: Str) -> Text? {
   _ = parse(text) catch e { return "{e}" }
