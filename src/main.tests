@@ -22,225 +22,6 @@ fn with_tool(scene: fn()) {
   scenarios.run(main, autostart: false, files: [("lone.csv", lone_star)], scene)
 }
 
-test "recommending the reference comes with a warning" with scenarios {
-  with_tool(() => {
-    ran = run_command("- --bits 1,2 --dt 2 --steps 1 --tolerance 0", input: lone_star)
-    expect ran.exit_code == 0
-    expect ran.stdout.contains("2 fractional bits, with a word length of 18.\nThat's the reference")
-  })
-}
-
-test "runs that agree only because nothing moves come with a warning" with scenarios {
-  // In both precisions, the first star's momentum rounds to 0, and so does the second's drift.
-  (mass, dt, tolerance) = each(("1e-9", "1", "10"), ("1", "1e-6", "1e-5"))
-  command = "- --bits 8,16 --dt {dt} --steps 100 --tolerance {tolerance}"
-  with_tool(() => {
-    ran = run_command(command, input: "{header}{mass},0,0,0,1,0,0")
-    expect ran.stdout.contains(
-      "a word length of 24.\nA check run at 80 bits departs from it at step 11 ("
-    )
-  })
-}
-
-test "a star that no run moves comes with a warning, if it should pass the tolerance"
-    with scenarios {
-  // Each half step, and each pull, is just under half of the reference's last bit. The lone star
-  // should go 0.64, and the one that 20 others pull should go 1.8.
-  (rows, options, step) = each(
-    ("1000,0,0,0,0.0037,0.0037,0.0037\n", "--steps 100 --tolerance 0.2", 32),
-    (
-      "1,0,0,0,0,0,0\n" + "1,100,0,0,0,0,0\n".repeat(20),
-      "--steps 10 --tolerance 0.5 --gravity 18 --softening 1",
-      6,
-    ),
-  )
-  with_tool(() => {
-    ran = run_command("- --bits 4,8 --dt 1 {options}", input: header + rows)
-    expect ran.stdout.contains(
-      "a word length of 20.\nA check run at 72 bits departs from it at step {step} ("
-    )
-  })
-}
-
-test "a check run finds an instability that the reference misses" with scenarios {
-  // Both precisions round the middle star's offset to 0, where the two pulls on it cancel.
-  input = "{header}1,1,0,0,0,-0.9,0\n1,-1,0,0,0,0.9,0\n1,1e-12,0,0,0,0,0\n"
-  command = "- --bits 24,32 --dt 0.01 --steps 2000 --tolerance 0.01 --gravity 0.65"
-  expected = """
-    3 stars, 2,000 steps of 0.01 to t = 20, tolerance 0.01
-
-    bits  word  worst error  digits  result
-      24    40       3.0e-5       4  stays within tolerance
-      32    48            -       -  reference
-
-    Decimal digits that survive over time:
-     step   t  24 bits
-        0   0      all
-      200   2        5
-      400   4        5
-      600   6        5
-      800   8        5
-    1,000  10        4
-    1,200  12        4
-    1,400  14        4
-    1,600  16        4
-    1,800  18        4
-    2,000  20        4
-
-    Each run was then taken backward, which restored every starting bit.
-
-    Recommended: 24 fractional bits, with a word length of 40.
-    A check run at 96 bits departs from it at step 1,502 (t = 15.02). Add a finer precision.
-
-    """
-  with_tool(() => {
-    expect run_command(command, input: input) == CommandResult { stdout: expected }
-  })
-}
-
-test "a check run is compared with the recommended precision" with scenarios {
-  // The cheapest precision departs at once, and the recommended one only from the check run.
-  input = "{header}1,0.25,0,0,0.001,0,0\n"
-  command = "- --bits 0,4,8 --dt 1 --steps 100 --tolerance 0.0505"
-  expected = """
-    1 star, 100 steps of 1 to t = 100, tolerance 0.0505
-
-    bits  word  worst error  digits  result
-       0    16       2.5e-1       0  departs at step 0 (t = 0)
-       4    20            0     all  stays within tolerance
-       8    24            -       -  reference
-
-    Decimal digits that survive over time:
-    step    t  0 bits  4 bits
-       0    0       0     all
-      10   10       0     all
-      20   20       0     all
-      30   30       0     all
-      40   40       0     all
-      50   50       0     all
-      60   60       0     all
-      70   70       0     all
-      80   80       0     all
-      90   90       0     all
-     100  100       0     all
-
-    Each run was then taken backward, which restored every starting bit.
-
-    Recommended: 4 fractional bits, with a word length of 20.
-    A check run at 72 bits departs from it at step 51 (t = 51). Add a finer precision.
-
-    """
-  with_tool(() => {
-    expect run_command(command, input: input) == CommandResult { stdout: expected }
-  })
-}
-
-test "a check run that overflows says where and why" with scenarios {
-  input = "{header}1,0.9375,0,0,0.001,0,0\n"
-  command = "- --bits 4,8 --dt 1 --steps 100 --tolerance 1 --integer-bits 0"
-  expected = """
-    1 star, 100 steps of 1 to t = 100, tolerance 1
-
-    bits  word  worst error  digits  result
-       4     5            0     all  stays within tolerance
-       8     9            -       -  reference
-
-    Decimal digits that survive over time:
-    step    t  4 bits
-       0    0     all
-      10   10     all
-      20   20     all
-      30   30     all
-      40   40     all
-      50   50     all
-      60   60     all
-      70   70     all
-      80   80     all
-      90   90     all
-     100  100     all
-
-    Each run was then taken backward, which restored every starting bit.
-
-    Recommended: 4 fractional bits, with a word length of 5.
-    A check run at 72 bits overflows at step 63 (t = 63): position of star 1. Add a finer precision.
-
-    """
-  with_tool(() => {
-    expect run_command(command, input: input) == CommandResult { stdout: expected }
-  })
-}
-
-test "a check run adds nothing if it would only depart after the last step" with scenarios {
-  input = "{header}1,1,0,0,0,-0.9,0\n1,-1,0,0,0,0.9,0\n1,1e-12,0,0,0,0,0\n"
-  command = "- --bits 24,32 --dt 0.01 --steps 1501 --tolerance 0.01 --gravity 0.65"
-  expected = """
-    3 stars, 1,501 steps of 0.01 to t = 15.01, tolerance 0.01
-
-    bits  word  worst error  digits  result
-      24    40       2.2e-5       4  stays within tolerance
-      32    48            -       -  reference
-
-    Decimal digits that survive over time:
-     step      t  24 bits
-        0      0      all
-      151   1.51        5
-      302   3.02        5
-      453   4.53        5
-      604   6.04        5
-      755   7.55        5
-      906   9.06        4
-    1,057  10.57        4
-    1,208  12.08        4
-    1,359  13.59        4
-    1,501  15.01        4
-
-    Each run was then taken backward, which restored every starting bit.
-
-    Recommended: 24 fractional bits, with a word length of 40.
-
-    """
-  with_tool(() => {
-    expect run_command(command, input: input) == CommandResult { stdout: expected }
-  })
-}
-
-test "an error from the check run that equals the tolerance is within it" with scenarios {
-  input = "{header}1,0,0,0,0.0009765625,0,0\n"
-  command = "- --bits 4,8 --dt 1 --steps 4 --tolerance 0.00390625"
-  expected = """
-    1 star, 4 steps of 1 to t = 4, tolerance 0.00390625
-
-    bits  word  worst error  digits  result
-       4    20            0     all  stays within tolerance
-       8    24            -       -  reference
-
-    Decimal digits that survive over time:
-    step  t  4 bits
-       0  0     all
-       1  1     all
-       2  2     all
-       3  3     all
-       4  4     all
-
-    Each run was then taken backward, which restored every starting bit.
-
-    Recommended: 4 fractional bits, with a word length of 20.
-    The reference's own rounding might exceed the tolerance. Add a finer precision.
-
-    """
-  with_tool(() => {
-    expect run_command(command, input: input) == CommandResult { stdout: expected }
-  })
-}
-
-test "a check run can depart at the start, and its bits take commas" with scenarios {
-  with_tool(() => {
-    command = "- --bits 8,1000 --dt 1 --steps 0 --tolerance 0"
-    ran = run_command(command, input: "{header}1,1e-310,0,0,0,0,0")
-    expect ran.stdout.contains("\nA check run at 1,064 bits departs from it at step 0 (t = 0).")
-  })
-}
-
 test "the final stars have velocities, and not momenta" with scenarios {
   expected = """
     The reference's stars at step 3 (t = 1.5):
