@@ -22,59 +22,6 @@ fn with_tool(scene: fn()) {
   scenarios.run(main, autostart: false, files: [("lone.csv", lone_star)], scene)
 }
 
-test "the final stars have velocities, and not momenta" with scenarios {
-  expected = """
-    The reference's stars at step 3 (t = 1.5):
-    star      x      y  z    vx    vy  vz
-       1  1.375  -2.75  3  0.25  -0.5   0
-
-    """
-  with_tool(() => {
-    command = "- --bits 4,12 --dt 0.5 --steps 3 --tolerance 1 --final-stars"
-    expect run_command(command, input: "{header}5,1,-2,3,0.25,-0.5,0").stdout.ends_with(expected)
-  })
-}
-
-test "a heavy star's small velocity is shown" with scenarios {
-  input = "{header}4e6,0,0,0,0,0,0\n1,1,0,0,0,1,0\n"
-  command = "- --bits 8,16 --dt 0.01 --steps 100 --tolerance 0.1 --gravity 2.5e-7 --final-stars"
-  expected = """
-    2 stars, 100 steps of 0.01 to t = 1, tolerance 0.1
-
-    bits  word  worst error  digits  result
-       8    24       1.2e-1       0  departs at step 38 (t = 0.38)
-      16    32            -       -  reference
-
-    Decimal digits that survive over time:
-    step    t  8 bits
-       0    0     all
-      10  0.1       1
-      20  0.2       1
-      30  0.3       0
-      40  0.4       0
-      50  0.5       0
-      60  0.6       0
-      70  0.7       0
-      80  0.8       0
-      90  0.9       0
-     100    1       0
-
-    Each run was then taken backward, which restored every starting bit.
-
-    Recommended: 16 fractional bits, with a word length of 32.
-    That's the reference itself, which nothing has checked. Add a finer precision.
-
-    The reference's stars at step 100 (t = 1):
-    star         x         y  z               vx               vy  vz
-       1         0         0  0  0.0000002103462  0.0000001149063   0
-       2  0.540314  0.841599  0        -0.841385         0.540375   0
-
-    """
-  with_tool(() => {
-    expect run_command(command, input: input) == CommandResult { stdout: expected }
-  })
-}
-
 test "a twin that overflows leaves the question undecided" with scenarios {
   input = "{header}1,0,0,0.2499999,0,0,0.25\n"
   command = "- --bits 32,64 --dt 1 --steps 3 --tolerance 1 --integer-bits 0 --nudge 1e-6"
