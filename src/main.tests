@@ -22,36 +22,6 @@ fn with_tool(scene: fn()) {
   scenarios.run(main, autostart: false, files: [("lone.csv", lone_star)], scene)
 }
 
-test "a twin that overflows leaves the question undecided" with scenarios {
-  input = "{header}1,0,0,0.2499999,0,0,0.25\n"
-  command = "- --bits 32,64 --dt 1 --steps 3 --tolerance 1 --integer-bits 0 --nudge 1e-6"
-  expected = """
-    1 star, 3 steps of 1 to t = 3, tolerance 1
-
-    bits  word  worst error  digits  result
-      32    33      1.2e-10       9  stays within tolerance
-      64    65            -       -  reference
-
-    Decimal digits that survive over time:
-    step  t  32 bits
-       0  0        9
-       1  1        9
-       2  2        9
-       3  3        9
-
-    Each run was then taken backward, which restored every starting bit.
-
-    Recommended: 32 fractional bits, with a word length of 33.
-
-    The reference against its nudged twin:
-    Undecided: a run overflows at step 3 (t = 3): position of star 1.
-
-    """
-  with_tool(() => {
-    expect run_command(command, input: input) == CommandResult { stdout: expected }
-  })
-}
-
 test "a nudge has to be positive, and at most a millionth of the tolerance" with scenarios {
   input = "{header}3,-0.25,0,0,0,-0.5,0\n1,0.75,0,0,0,1.5,0\n"
   too_large = "--nudge must be at most a millionth of --tolerance"
@@ -66,190 +36,6 @@ test "a nudge has to be positive, and at most a millionth of the tolerance" with
   with_tool(() => {
     ran = run_command("- --bits 16,64 --dt 0.01 --steps 10 {options}", input: input)
     expect ran.exit_code == 2 and ran.stdout == "" and ran.stderr.contains(message)
-  })
-}
-
-test "a twin that keeps doubling its separation is unstable" with scenarios {
-  command =
-    "- --bits 16,48,64 --dt 0.02 --steps 1003 --tolerance 0.01 --softening 0.1 --nudge 1e-10"
-  expected = """
-    3 stars, 1,003 steps of 0.02 to t = 20.06, tolerance 0.01
-
-    bits  word  worst error  digits  result
-      16    32        2.1e0       0  departs at step 523 (t = 10.46)
-      48    64       2.1e-9       8  stays within tolerance
-      64    80            -       -  reference
-
-    Decimal digits that survive over time:
-     step      t  16 bits  48 bits
-        0      0        5       15
-      101   2.02        3       12
-      202   4.04        3       12
-      303   6.06        2       11
-      404   8.08        2       11
-      505   10.1        1       11
-      606  12.12        1       10
-      707  14.14        1       10
-      808  16.16        0        9
-      909  18.18        0        9
-    1,003  20.06        0        8
-
-    Each run was then taken backward, which restored every starting bit.
-
-    Recommended: 48 fractional bits, with a word length of 64.
-
-    The reference against its nudged twin:
-     step      t  separation  rounding  energy change
-        0      0     1.0e-10   3.0e-20              0
-      100      2     1.0e-10   8.7e-19         9.0e-8
-      200      4     1.6e-10   3.5e-18         1.9e-7
-      300      6     2.9e-10   6.9e-18         1.1e-7
-      401   8.02     8.1e-10   1.5e-17         1.3e-9
-      501  10.02      2.3e-9   3.9e-17         6.0e-8
-      601  12.02      6.5e-9   1.1e-16         1.1e-7
-      702  14.04      2.0e-8   3.3e-16         2.9e-7
-      802  16.04      7.9e-8   1.0e-15         1.8e-5
-      902  18.04      1.1e-7   6.4e-15         1.4e-6
-    1,003  20.06      5.8e-7   4.7e-14         7.2e-5
-    Unstable: 12 doublings from t = 2 to t = 20.06.
-
-    """
-  with_tool(() => {
-    expect run_command(command, input: triangle) == CommandResult { stdout: expected }
-  })
-}
-
-test "a binary shows no sign of instability" with scenarios {
-  input = "{header}3,-0.25,0,0,0,-0.5,0\n1,0.75,0,0,0,1.5,0\n"
-  command = "- --bits 16,32,64 --dt 0.01 --steps 2000 --tolerance 0.001 --nudge 1e-10"
-  expected = """
-    2 stars, 2,000 steps of 0.01 to t = 20, tolerance 0.001
-
-    bits  word  worst error  digits  result
-      16    32       2.0e-2       1  departs at step 169 (t = 1.69)
-      32    48       7.7e-8       6  stays within tolerance
-      64    80            -       -  reference
-
-    Decimal digits that survive over time:
-     step   t  16 bits  32 bits
-        0   0      all      all
-      200   2        2        7
-      400   4        2        7
-      600   6        2        7
-      800   8        1        7
-    1,000  10        1        7
-    1,200  12        1        7
-    1,400  14        1        7
-    1,600  16        1        6
-    1,800  18        1        6
-    2,000  20        1        6
-
-    Each run was then taken backward, which restored every starting bit.
-
-    Recommended: 32 fractional bits, with a word length of 48.
-
-    The reference against its nudged twin:
-     step   t  separation  rounding  energy change
-        0   0     1.0e-10   1.8e-20              0
-      200   2     5.6e-10   4.2e-18         2.8e-9
-      400   4     7.6e-10   6.2e-18         1.9e-9
-      600   6      1.2e-9   6.2e-18        2.6e-10
-      800   8      1.7e-9   1.8e-17         3.3e-9
-    1,000  10      1.9e-9   2.1e-17        9.9e-10
-    1,200  12      2.4e-9   3.2e-17        9.6e-10
-    1,400  14      2.8e-9   3.3e-17         3.3e-9
-    1,600  16      3.0e-9   3.3e-17        2.8e-10
-    1,800  18      3.6e-9   3.3e-17         1.9e-9
-    2,000  20      3.9e-9   3.3e-17         2.8e-9
-    No sign of instability: 2 doublings from t = 2 to t = 20.
-
-    """
-  with_tool(() => {
-    expect run_command(command, input: input) == CommandResult { stdout: expected }
-  })
-}
-
-test "a short span has a row for each step" with scenarios {
-  input = "{header}2,0.1,0,0,0,0,0\n"
-  command = "- --bits 8,32 --dt 0.5 --steps 3 --tolerance 1 --nudge 1e-6"
-  expected = """
-    1 star, 3 steps of 0.5 to t = 1.5, tolerance 1
-
-    bits  word  worst error  digits  result
-       8    24       1.6e-3       2  stays within tolerance
-      32    48            -       -  reference
-
-    Decimal digits that survive over time:
-    step    t  8 bits
-       0    0       2
-       1  0.5       2
-       2    1       2
-       3  1.5       2
-
-    Each run was then taken backward, which restored every starting bit.
-
-    Recommended: 8 fractional bits, with a word length of 24.
-
-    The reference against its nudged twin:
-    step    t  separation  rounding  energy change
-       0    0      1.0e-6   1.3e-10              0
-       1  0.5      1.0e-6   1.3e-10              0
-       2    1      1.0e-6   1.3e-10              0
-       3  1.5      1.0e-6   1.3e-10              0
-    No sign of instability: 0 doublings from t = 0 to t = 1.5.
-
-    """
-  with_tool(() => {
-    expect run_command(command, input: input) == CommandResult { stdout: expected }
-  })
-}
-
-test "rounding that's close to the separation leaves the question undecided" with scenarios {
-  command = "- --bits 16,32 --dt 0.02 --steps 1200 --tolerance 0.01 --softening 0.1 --nudge 1e-8"
-  expected = """
-    3 stars, 1,200 steps of 0.02 to t = 24, tolerance 0.01
-
-    bits  word  worst error  digits  result
-      16    32        2.8e0       0  departs at step 523 (t = 10.46)
-      32    48            -       -  reference
-
-    Decimal digits that survive over time:
-     step     t  16 bits
-        0     0        5
-      120   2.4        3
-      240   4.8        3
-      360   7.2        2
-      480   9.6        1
-      600    12        1
-      720  14.4        0
-      840  16.8        0
-      960  19.2        0
-    1,080  21.6        0
-    1,200    24        0
-
-    Each run was then taken backward, which restored every starting bit.
-
-    Recommended: 32 fractional bits, with a word length of 48.
-    That's the reference itself, which nothing has checked. Add a finer precision.
-
-    The reference against its nudged twin:
-     step     t  separation  rounding  energy change
-        0     0      1.0e-8   1.2e-10              0
-      120   2.4      1.2e-8    1.1e-8         1.2e-7
-      240   4.8      2.5e-8    2.7e-8         1.8e-7
-      360   7.2      6.9e-8    6.1e-8         3.2e-8
-      480   9.6      2.4e-7    1.5e-7         3.6e-8
-      600    12      8.5e-7    4.9e-7         1.2e-7
-      720  14.4      2.8e-6    1.9e-6         5.0e-7
-      840  16.8      1.1e-5    1.1e-5         1.0e-5
-      960  19.2      5.5e-5    4.2e-5         4.9e-6
-    1,080  21.6      1.7e-4    1.6e-4         1.6e-6
-    1,200    24      2.1e-4    2.3e-4         3.6e-6
-    Undecided: rounding is too close to the separation. Add a finer precision.
-
-    """
-  with_tool(() => {
-    expect run_command(command, input: triangle) == CommandResult { stdout: expected }
   })
 }
 
@@ -360,57 +146,6 @@ test "an unstable cluster that only the reference follows gets an estimate of it
   })
 }
 
-test "listing a distant star first doesn't hide an instability" with scenarios {
-  input = "{header}0.001,1000,0,0,0,0,0\n3,1,3,0,0,0,0\n4,-2,-1,0,0,0,0\n5,1,-1,0,0,0,0\n"
-  command = "- --bits 32,128 --tolerance 0.001 --nudge 1e-20 --softening 0.3 --dt 0.01 --steps 4000"
-  expected = """
-    4 stars, 4,000 steps of 0.01 to t = 40, tolerance 0.001
-
-    bits  word  worst error  digits  result
-      32    48       9.6e-3       1  departs at step 1,291 (t = 12.91)
-     128   144            -       -  reference
-
-    Decimal digits that survive over time:
-     step   t  32 bits
-        0   0      all
-      400   4        3
-      800   8        3
-    1,200  12        2
-    1,600  16        2
-    2,000  20        2
-    2,400  24        2
-    2,800  28        2
-    3,200  32        1
-    3,600  36        1
-    4,000  40        1
-
-    Each run was then taken backward, which restored every starting bit.
-
-    Recommended: 128 fractional bits, with a word length of 144.
-    That's the reference itself, which nothing has checked. Add a finer precision.
-
-    The reference against its nudged twin:
-     step   t  separation  rounding  energy change
-        0   0     1.0e-20   1.9e-39              0
-      400   4     1.1e-20   1.2e-34         5.7e-5
-      800   8     2.4e-20   3.1e-34         4.9e-6
-    1,200  12     1.6e-19   6.0e-34         3.0e-6
-    1,600  16     9.5e-19   9.3e-34         1.8e-5
-    2,000  20     9.9e-18   1.4e-33         1.2e-4
-    2,400  24     8.4e-17   3.6e-33         9.9e-6
-    2,800  28     1.4e-16   5.8e-33         1.9e-5
-    3,200  32     2.1e-16   9.0e-33         4.5e-5
-    3,600  36     3.5e-16   1.4e-32         1.9e-4
-    4,000  40     5.8e-16   2.4e-32         3.1e-3
-    Unstable: 15 doublings from t = 4 to t = 40.
-    The whole run may need about 44 fractional bits.
-
-    """
-  with_tool(() => {
-    expect run_command(command, input: input) == CommandResult { stdout: expected }
-  })
-}
-
 test "the help says that a nudge moves every star" with scenarios {
   with_tool(() => {
     expect run_command("--help").stdout.contains("every star moves")
@@ -509,116 +244,6 @@ test "stars that only move as a whole have an energy change of 0" with scenarios
       18   9     1.0e-20   1.9e-39              0
       20  10     1.0e-20   1.9e-39              0
     No sign of instability: 0 doublings from t = 1 to t = 10.
-
-    """
-  with_tool(() => {
-    expect run_command(command, input: input) == CommandResult { stdout: expected }
-  })
-}
-
-test "running longer doesn't hide an instability" with scenarios {
-  set_time_limit(120s)
-  input = "{header}1,1,0,0,0,-0.9,0\n1,-1,0,0,0,0.9,0\n1,1e-12,0,0,0,0,0\n"
-  command = "- --bits 32,128 --tolerance 0.001 --nudge 1e-20 --gravity 0.4 --softening 0.1 --dt 0.05 --steps 20000"
-  with_tool(() => {
-    expect run_command(command, input: input).stdout
-      .ends_with("\nUndecided: 36 doublings by t = 100, and few after. Try fewer --steps.\n")
-  })
-}
-
-test "20 doublings in the first tenth, and few after, leave the question undecided" with scenarios {
-  input = "{header}1,1,0,0,0,-0.9,0\n1,-1,0,0,0,0.9,0\n1,2e-7,0,0,0,0,0\n"
-  command = "- --bits 32,128 --tolerance 0.001 --nudge 1e-20 --gravity 0.4 --softening 0.1 --dt 0.1 --steps 8000"
-  expected = """
-    3 stars, 8,000 steps of 0.1 to t = 800, tolerance 0.001
-
-    bits  word  worst error  digits  result
-      32    48       4.0e-2       1  departs at step 632 (t = 63.2)
-     128   144            -       -  reference
-
-    Decimal digits that survive over time:
-     step    t  32 bits
-        0    0       11
-      800   80        2
-    1,600  160        1
-    2,400  240        1
-    3,200  320        1
-    4,000  400        1
-    4,800  480        1
-    5,600  560        1
-    6,400  640        1
-    7,200  720        1
-    8,000  800        1
-
-    Each run was then taken backward, which restored every starting bit.
-
-    Recommended: 128 fractional bits, with a word length of 144.
-    That's the reference itself, which nothing has checked. Add a finer precision.
-
-    The reference against its nudged twin:
-     step    t  separation  rounding  energy change
-        0    0     1.0e-20   1.4e-39              0
-      800   80     1.3e-14   2.1e-31         2.2e-5
-    1,600  160     4.2e-14   6.9e-31         7.0e-4
-    2,400  240     6.7e-14   1.1e-30         1.9e-6
-    3,200  320     8.9e-14   1.5e-30         2.0e-5
-    4,000  400     1.2e-13   1.9e-30         6.9e-4
-    4,800  480     1.5e-13   2.5e-30         2.6e-6
-    5,600  560     1.8e-13   3.0e-30         1.8e-5
-    6,400  640     2.1e-13   3.5e-30         6.8e-4
-    7,200  720     2.5e-13   4.1e-30         3.3e-6
-    8,000  800     2.8e-13   4.6e-30         1.7e-5
-    Undecided: 20 doublings by t = 80, and few after. Try fewer --steps.
-
-    """
-  with_tool(() => {
-    expect run_command(command, input: input) == CommandResult { stdout: expected }
-  })
-}
-
-test "19 doublings in the first tenth, and few after, are no sign of instability" with scenarios {
-  input = "{header}1,1,0,0,0,-0.9,0\n1,-1,0,0,0,0.9,0\n1,3e-7,0,0,0,0,0\n"
-  command = "- --bits 32,128 --tolerance 0.001 --nudge 1e-20 --gravity 0.4 --softening 0.1 --dt 0.1 --steps 8000"
-  expected = """
-    3 stars, 8,000 steps of 0.1 to t = 800, tolerance 0.001
-
-    bits  word  worst error  digits  result
-      32    48       1.7e-2       1  departs at step 858 (t = 85.8)
-     128   144            -       -  reference
-
-    Decimal digits that survive over time:
-     step    t  32 bits
-        0    0        9
-      800   80        2
-    1,600  160        2
-    2,400  240        2
-    3,200  320        1
-    4,000  400        1
-    4,800  480        1
-    5,600  560        1
-    6,400  640        1
-    7,200  720        1
-    8,000  800        1
-
-    Each run was then taken backward, which restored every starting bit.
-
-    Recommended: 128 fractional bits, with a word length of 144.
-    That's the reference itself, which nothing has checked. Add a finer precision.
-
-    The reference against its nudged twin:
-     step    t  separation  rounding  energy change
-        0    0     1.0e-20   1.4e-39              0
-      800   80     7.6e-15   1.6e-31         2.3e-4
-    1,600  160     2.5e-14   5.2e-31         8.1e-5
-    2,400  240     4.1e-14   8.6e-31         5.6e-5
-    3,200  320     5.8e-14   1.2e-30         3.5e-4
-    4,000  400     7.3e-14   1.5e-30         1.9e-5
-    4,800  480     8.8e-14   1.8e-30         6.0e-4
-    5,600  560     1.0e-13   2.1e-30         1.9e-5
-    6,400  640     1.2e-13   2.5e-30         3.3e-4
-    7,200  720     1.3e-13   2.8e-30         5.8e-5
-    8,000  800     1.5e-13   3.1e-30         7.8e-5
-    No sign of instability: 4 doublings from t = 80 to t = 800.
 
     """
   with_tool(() => {

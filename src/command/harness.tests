@@ -19,3 +19,10 @@ pub fn saved_report(name: Str, exit_code: Int = 0) -> CommandResult {
 }
 
 pub fn last_line(ran: CommandResult) -> Str? { ran.stdout.lines().last() }
+
+// Returns the cells of each row of the twin's table, in a report that ends with its verdict.
+pub fn twin_rows(ran: CommandResult) -> List<List<Str>> {
+  (_, some(rest)) = ran.stdout.cut_text("energy change\n") else panic("there's no twin's table")
+  lines = rest.lines()
+  lines[..lines.size - 1].map(line => line.words().list())
+}
