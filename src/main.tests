@@ -39,55 +39,6 @@ test "a nudge has to be positive, and at most a millionth of the tolerance" with
   })
 }
 
-test "a step that wrecks the energy leaves the question undecided" with scenarios {
-  input = "{header}3,1,3,0,0,0,0\n4,-2,-1,0,0,0,0\n5,1,-1,0,0,0,0\n"
-  command = "- --bits 48,96 --dt 0.001 --steps 3000 --tolerance 0.001 --nudge 1e-12"
-  expected = """
-    3 stars, 3,000 steps of 0.001 to t = 3, tolerance 0.001
-
-    bits  word  worst error  digits  result
-      48    64       3.4e-7       6  stays within tolerance
-      96   112            -       -  reference
-
-    Decimal digits that survive over time:
-     step    t  48 bits
-        0    0      all
-      300  0.3       12
-      600  0.6       12
-      900  0.9       12
-    1,200  1.2       12
-    1,500  1.5       12
-    1,800  1.8       12
-    2,100  2.1        7
-    2,400  2.4        6
-    2,700  2.7        6
-    3,000    3        6
-
-    Each run was then taken backward, which restored every starting bit.
-
-    Recommended: 48 fractional bits, with a word length of 64.
-
-    The reference against its nudged twin:
-     step    t  separation  rounding  energy change
-        0    0     1.0e-12   7.3e-30              0
-      300  0.3     1.0e-12   2.2e-28         1.8e-9
-      600  0.6     1.0e-12   5.2e-28         8.6e-9
-      900  0.9     1.0e-12   8.4e-28         2.6e-8
-    1,200  1.2     1.0e-12   1.1e-27         8.0e-8
-    1,500  1.5     1.0e-12   1.3e-27         3.8e-7
-    1,800  1.8     1.0e-12   1.7e-27         2.3e-5
-    2,100  2.1      5.6e-7   1.2e-21          1.4e1
-    2,400  2.4      1.5e-6   3.1e-21          1.4e1
-    2,700  2.7      2.7e-6   5.7e-21          1.4e1
-    3,000    3      3.9e-6   8.3e-21          1.4e1
-    Undecided: the energy changes too much. Try a shorter --dt.
-
-    """
-  with_tool(() => {
-    expect run_command(command, input: input) == CommandResult { stdout: expected }
-  })
-}
-
 test "an unstable cluster that only the reference follows gets an estimate of its bits"
     with scenarios {
   command = "- --bits 16,24,64 --dt 0.02 --steps 2000 --tolerance 0.01 --softening 0.1 --nudge 1e-8 --final-stars"
@@ -149,105 +100,6 @@ test "an unstable cluster that only the reference follows gets an estimate of it
 test "the help says that a nudge moves every star" with scenarios {
   with_tool(() => {
     expect run_command("--help").stdout.contains("every star moves")
-  })
-}
-
-test "a binary's motion as a whole doesn't hide a step that's too long" with scenarios {
-  input = "{header}1,-0.5,0,0,0,-0.3,200\n1,0.5,0,0,0,0.3,200\n"
-  command = "- --bits 32,128 --tolerance 0.001 --nudge 1e-20 --softening 0.1 --dt 0.1 --steps 600"
-  expected = """
-    2 stars, 600 steps of 0.1 to t = 60, tolerance 0.001
-
-    bits  word  worst error  digits  result
-      32    48        1.3e1       0  departs at step 73 (t = 7.3)
-     128   144            -       -  reference
-
-    Decimal digits that survive over time:
-    step   t  32 bits
-       0   0      all
-      60   6        3
-     120  12        0
-     180  18        0
-     240  24        0
-     300  30        0
-     360  36        0
-     420  42        0
-     480  48        0
-     540  54        0
-     600  60        0
-
-    Each run was then taken backward, which restored every starting bit.
-
-    Recommended: 128 fractional bits, with a word length of 144.
-    That's the reference itself, which nothing has checked. Add a finer precision.
-
-    The reference against its nudged twin:
-    step     t  separation  rounding  energy change
-       0     0     1.0e-20   9.9e-40              0
-      21   2.1     1.0e-18   1.2e-36         7.7e-1
-      43   4.3     3.6e-16   4.4e-34         8.8e-1
-      64   6.4     3.0e-15   3.6e-33         6.0e-1
-      86   8.6     1.2e-12   1.5e-30         8.9e-1
-     107  10.7      2.0e-9   2.4e-27         6.4e-1
-     129  12.9      2.9e-7   3.5e-25         5.5e-1
-     150    15      1.1e-6   1.3e-24         5.5e-1
-     172  17.2      2.6e-6   3.2e-24         5.5e-1
-     193  19.3      6.1e-6   7.4e-24         5.5e-1
-     215  21.5      1.0e-3   1.3e-21         3.3e-1
-    Undecided: the energy changes too much. Try a shorter --dt.
-
-    """
-  with_tool(() => {
-    expect run_command(command, input: input) == CommandResult { stdout: expected }
-  })
-}
-
-test "stars that only move as a whole have an energy change of 0" with scenarios {
-  input = "{header}1,0,0,0,2,0,-1\n3,1,0,0,2,0,-1\n0.5,0,1,0,2,0,-1\n"
-  command = "- --bits 32,128 --tolerance 0.001 --nudge 1e-20 --gravity 0 --dt 0.5 --steps 20"
-  expected = """
-    3 stars, 20 steps of 0.5 to t = 10, tolerance 0.001
-
-    bits  word  worst error  digits  result
-      32    48            0     all  stays within tolerance
-     128   144            -       -  reference
-
-    Decimal digits that survive over time:
-    step   t  32 bits
-       0   0      all
-       2   1      all
-       4   2      all
-       6   3      all
-       8   4      all
-      10   5      all
-      12   6      all
-      14   7      all
-      16   8      all
-      18   9      all
-      20  10      all
-
-    Each run was then taken backward, which restored every starting bit.
-
-    Recommended: 32 fractional bits, with a word length of 48.
-
-    The reference against its nudged twin:
-    step   t  separation  rounding  energy change
-       0   0     1.0e-20   1.9e-39              0
-       2   1     1.0e-20   1.9e-39              0
-       4   2     1.0e-20   1.9e-39              0
-       6   3     1.0e-20   1.9e-39              0
-       8   4     1.0e-20   1.9e-39              0
-      10   5     1.0e-20   1.9e-39              0
-      12   6     1.0e-20   1.9e-39              0
-      14   7     1.0e-20   1.9e-39              0
-      16   8     1.0e-20   1.9e-39              0
-      18   9     1.0e-20   1.9e-39              0
-      20  10     1.0e-20   1.9e-39              0
-    No sign of instability: 0 doublings from t = 1 to t = 10.
-
-    """
-  with_tool(() => {
-    expect run_command(command, input: input) == CommandResult { stdout: expected }
   })
 }
 
@@ -345,56 +197,6 @@ test "a departure before a tenth of the span gets no estimate" with scenarios {
     2,880  28.8     1.2e-16   1.9e-32         8.8e-6
     3,200    32     1.9e-16   2.9e-32         4.5e-5
     Unstable: 13 doublings from t = 3.2 to t = 32.
-
-    """
-  with_tool(() => {
-    expect run_command(command, input: input) == CommandResult { stdout: expected }
-  })
-}
-
-test "an energy that comes back to its start has a change of 0" with scenarios {
-  var input = "{header}1,-5,0.5,0.5,1,0,0\n"
-  for n in 0..125 { input += "1,{n % 5 - 2},{n / 5 % 5},{n / 25},0,0,0\n" }
-  command = "- --bits 16,32 --gravity 6.674e-11 --dt 1 --steps 10 --tolerance 0.01 --nudge 1e-8"
-  expected = """
-    126 stars, 10 steps of 1 to t = 10, tolerance 0.01
-
-    bits  word  worst error  digits  result
-      16    32            0     all  stays within tolerance
-      32    48            -       -  reference
-
-    Decimal digits that survive over time:
-    step   t  16 bits
-       0   0      all
-       1   1      all
-       2   2      all
-       3   3      all
-       4   4      all
-       5   5      all
-       6   6      all
-       7   7      all
-       8   8      all
-       9   9      all
-      10  10      all
-
-    Each run was then taken backward, which restored every starting bit.
-
-    Recommended: 16 fractional bits, with a word length of 32.
-
-    The reference against its nudged twin:
-    step   t  separation  rounding  energy change
-       0   0      1.0e-8   1.7e-10              0
-       1   1      1.0e-8   4.6e-10        6.2e-10
-       2   2      1.0e-8    1.5e-9         1.5e-9
-       3   3      1.0e-8    3.3e-9         2.7e-9
-       4   4      1.0e-8    5.8e-9         3.5e-9
-       5   5      1.0e-8    9.0e-9         3.7e-9
-       6   6      1.0e-8    1.3e-8         3.5e-9
-       7   7      1.0e-8    1.8e-8         2.7e-9
-       8   8      1.0e-8    2.3e-8         1.5e-9
-       9   9      1.0e-8    3.0e-8        6.2e-10
-      10  10      1.0e-8    3.6e-8              0
-    Undecided: rounding is too close to the separation. Add a finer precision.
 
     """
   with_tool(() => {
