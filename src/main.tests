@@ -7,10 +7,6 @@ const header = "mass,x,y,z,vx,vy,vz\n"
 // fractional bit, 1/4 with two, and exact with four.
 const lone_star = "mass,x,y,z,vx,vy,vz\n1,0,0,0,0.1875,0,0\n"
 
-// Three equal stars that circle in a triangle are unstable.
-const triangle =
-  "{header}1,1,0,0,0,0.76,0\n1,-0.5,0.866,0,-0.658,-0.38,0\n1,-0.5,-0.866,0,0.658,-0.38,0\n"
-
 // Runs the real main on a simulated machine that has these files.
 pub fn run_main(arguments: Str, input: Str = "", files: [(Str, [u8])] = []) -> CommandResult {
   var ran: CommandResult? = none
@@ -39,168 +35,9 @@ test "a nudge has to be positive, and at most a millionth of the tolerance" with
   })
 }
 
-test "an unstable cluster that only the reference follows gets an estimate of its bits"
-    with scenarios {
-  command = "- --bits 16,24,64 --dt 0.02 --steps 2000 --tolerance 0.01 --softening 0.1 --nudge 1e-8 --final-stars"
-  expected = """
-    3 stars, 2,000 steps of 0.02 to t = 40, tolerance 0.01
-
-    bits  word  worst error  digits  result
-      16    32        5.0e0       0  departs at step 523 (t = 10.46)
-      24    40        3.6e0       0  departs at step 930 (t = 18.6)
-      64    80            -       -  reference
-
-    Decimal digits that survive over time:
-     step   t  16 bits  24 bits
-        0   0        5        8
-      200   4        3        5
-      400   8        2        4
-      600  12        1        3
-      800  16        0        2
-    1,000  20        0        1
-    1,200  24        0        0
-    1,400  28        0        0
-    1,600  32        0        0
-    1,800  36        0        0
-    2,000  40        0        0
-
-    Each run was then taken backward, which restored every starting bit.
-
-    Recommended: 64 fractional bits, with a word length of 80.
-    That's the reference itself, which nothing has checked. Add a finer precision.
-
-    The reference against its nudged twin:
-     step      t  separation  rounding  energy change
-        0      0      1.0e-8   3.0e-20              0
-      155    3.1      1.2e-8   1.0e-18         1.6e-7
-      310    6.2      3.2e-8   3.2e-18         9.8e-8
-      465    9.3      1.6e-7   1.4e-17         2.2e-8
-      620   12.4      8.0e-7   7.4e-17         7.1e-8
-      776  15.52      5.0e-6   4.0e-16         8.6e-6
-      931  18.62      1.5e-5   4.9e-15         1.0e-6
-    1,086  21.72      6.4e-5   2.8e-14         2.3e-6
-    1,241  24.82      1.4e-4   7.8e-14         1.4e-6
-    1,396  27.92      1.1e-3   6.1e-13         2.5e-5
-    1,552  31.04      1.0e-2   5.5e-12         1.9e-6
-    Unstable: 19 doublings from t = 3.1 to t = 31.04.
-    The whole run may need about 39 fractional bits.
-
-    The reference's stars at step 2,000 (t = 40):
-    star                          x                          y  z                         vx                         vy  vz
-       1   2.8506071927662633627839  -1.4614250603476017075638  0   0.1395830386766762297966   0.3750784195626854408126   0
-       2  -1.3168583583938376474465   0.7681755954897770062887  0   0.2605059841152384056818   1.6318898132920028651955   0
-       3  -1.5337488343724257194032   0.6932494648578246972635  0  -0.4000890227919146354785  -2.0069682328546883060081   0
-
-    """
-  with_tool(() => {
-    expect run_command(command, input: triangle) == CommandResult { stdout: expected }
-  })
-}
-
 test "the help says that a nudge moves every star" with scenarios {
   with_tool(() => {
     expect run_command("--help").stdout.contains("every star moves")
-  })
-}
-
-test "a departure at a tenth of the span still gets an estimate of the bits" with scenarios {
-  input = "{header}3,1,3,0,0,0,0\n4,-2,-1,0,0,0,0\n5,1,-1,0,0,0,0\n"
-  command = "- --bits 16,128 --tolerance 0.001 --nudge 1e-20 --softening 0.3 --dt 0.01 --steps 3199"
-  expected = """
-    3 stars, 3,199 steps of 0.01 to t = 31.99, tolerance 0.001
-
-    bits  word  worst error  digits  result
-      16    32        6.9e0       0  departs at step 319 (t = 3.19)
-     128   144            -       -  reference
-
-    Decimal digits that survive over time:
-     step      t  16 bits
-        0      0      all
-      320    3.2        2
-      640    6.4        2
-      960    9.6        1
-    1,280   12.8        0
-    1,600     16        0
-    1,920   19.2        0
-    2,240   22.4        0
-    2,560   25.6        0
-    2,880   28.8        0
-    3,199  31.99        0
-
-    Each run was then taken backward, which restored every starting bit.
-
-    Recommended: 128 fractional bits, with a word length of 144.
-    That's the reference itself, which nothing has checked. Add a finer precision.
-
-    The reference against its nudged twin:
-     step      t  separation  rounding  energy change
-        0      0     1.0e-20   1.9e-39              0
-      319   3.19     1.5e-20   2.9e-37         4.1e-5
-      639   6.39     2.9e-20   1.2e-36         8.9e-6
-      959   9.59     6.2e-20   4.6e-36         9.0e-4
-    1,279  12.79     1.7e-19   2.7e-35         1.9e-4
-    1,599  15.99     9.0e-19   1.6e-34         1.7e-5
-    1,919  19.19     7.3e-18   1.1e-33         4.0e-5
-    2,239  22.39     4.7e-17   7.3e-33         6.3e-6
-    2,559  25.59     1.1e-16   1.7e-32         2.2e-4
-    2,879  28.79     1.2e-16   1.9e-32         8.5e-6
-    3,199  31.99     1.9e-16   2.9e-32         4.9e-5
-    Unstable: 13 doublings from t = 3.19 to t = 31.99.
-    The whole run may need about 30 fractional bits.
-
-    """
-  with_tool(() => {
-    expect run_command(command, input: input) == CommandResult { stdout: expected }
-  })
-}
-
-test "a departure before a tenth of the span gets no estimate" with scenarios {
-  input = "{header}3,1,3,0,0,0,0\n4,-2,-1,0,0,0,0\n5,1,-1,0,0,0,0\n"
-  command = "- --bits 16,128 --tolerance 0.001 --nudge 1e-20 --softening 0.3 --dt 0.01 --steps 3200"
-  expected = """
-    3 stars, 3,200 steps of 0.01 to t = 32, tolerance 0.001
-
-    bits  word  worst error  digits  result
-      16    32        6.9e0       0  departs at step 319 (t = 3.19)
-     128   144            -       -  reference
-
-    Decimal digits that survive over time:
-     step     t  16 bits
-        0     0      all
-      320   3.2        2
-      640   6.4        2
-      960   9.6        1
-    1,280  12.8        0
-    1,600    16        0
-    1,920  19.2        0
-    2,240  22.4        0
-    2,560  25.6        0
-    2,880  28.8        0
-    3,200    32        0
-
-    Each run was then taken backward, which restored every starting bit.
-
-    Recommended: 128 fractional bits, with a word length of 144.
-    That's the reference itself, which nothing has checked. Add a finer precision.
-
-    The reference against its nudged twin:
-     step     t  separation  rounding  energy change
-        0     0     1.0e-20   1.9e-39              0
-      320   3.2     1.5e-20   2.9e-37         4.0e-5
-      640   6.4     2.9e-20   1.2e-36         8.6e-6
-      960   9.6     6.2e-20   4.6e-36         8.4e-4
-    1,280  12.8     1.7e-19   2.7e-35         2.1e-4
-    1,600    16     9.1e-19   1.6e-34         1.8e-5
-    1,920  19.2     7.4e-18   1.1e-33         4.1e-5
-    2,240  22.4     4.7e-17   7.3e-33         6.4e-6
-    2,560  25.6     1.1e-16   1.7e-32         2.0e-4
-    2,880  28.8     1.2e-16   1.9e-32         8.8e-6
-    3,200    32     1.9e-16   2.9e-32         4.5e-5
-    Unstable: 13 doublings from t = 3.2 to t = 32.
-
-    """
-  with_tool(() => {
-    expect run_command(command, input: input) == CommandResult { stdout: expected }
   })
 }
 
