@@ -3,15 +3,24 @@ import server/scenarios { CommandResult }
 import ../helpers { header }
 import ../main { run_main }
 import ./clusters { binary, lone_star }
-import ./harness { starbits }
+import ./harness { saved_report, starbits }
 
 with scenarios
+
+test "a file may have other columns, quotes, spaces and Windows line endings" {
+  file = "name,vx,vy,vz,err,x,y,z,err,mass\r\n"
+    + "\"A, primary\",0,-5e-1,0,0.1,-.25,0,0,0.1,3\r\n"
+    + "B, 0, 1.5, 0, 0.1, 0.75, 0, 0, 0.1, 1E+0\r\n"
+  command = "stars.csv --bits 32,8,16,8 --dt 0.05 --steps 4 --tolerance 0.001 --final-stars"
+  expect run_main(command, files: [("stars.csv", file)]) == saved_report("input/loose_file")
+}
 
 test "bad stars are refused" {
   (file, input, message) = each(
     ("x", "", `"x": no such file or folder`),
     ("-", "{header}\n", "there are no stars"),
     ("-", "{header}\n0,0,0,0,0,0,0", "mass: must be more than 0, on line 2"),
+    ("-", "{header}\n1,0,0,0,0,0,0\n0,1,0,0,0,0,0\n", "mass: must be more than 0, on line 3"),
   )
   expect run_main("{file} --bits 4,8 --dt 1 --steps 1 --tolerance 1", input: input)
     == CommandResult { exit_code: 2, stderr: "starbits: {message}\n" }

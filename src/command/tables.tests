@@ -15,6 +15,19 @@ test "a report has each precision's fate, and a recommendation" {
   expect ran == saved_report("tables/each_fate")
 }
 
+test "a cheap precision is recommended though a finer one departs" {
+  ran = starbits(["1,0.1,0,0,0.4,0,0"], "--bits 2,3,16 --dt 1 --steps 4 --tolerance 0.35")
+  expect last_line(ran) == "Recommended: 2 fractional bits, with a word length of 18."
+  expect ran == saved_report("tables/finer_departs")
+}
+
+test "a run can both depart and overflow at the start" {
+  options = "--bits 2,8,32 --dt 1 --steps 2 --tolerance 0.1 --integer-bits 2 --gravity 0"
+  ran = starbits(["1,1.125,0,0,0,0,0", "10,0,0,0,0,0.39,0"], options)
+  expect ran.stdout.contains("departs at step 0 (t = 0); overflows at step 0 (t = 0): momentum")
+  expect ran == saved_report("tables/bad_start")
+}
+
 test "every run is taken backward, even one that overflowed partway" {
   // The report panics unless each of the three runs has been brought back to its own start.
   stars: List<Text> = ["1,0,0,0,0.625,0,0"]
@@ -48,6 +61,14 @@ test "a collision suggests a finer precision too" {
   ran = starbits(stars, "--bits 4,8 --dt 0.00001 --steps 1 --tolerance 1")
   expect ran.stdout.contains("Try some --softening, or a finer precision.")
   expect ran == saved_report("tables/collision", exit_code: 1)
+}
+
+test "a collision in a coarse run only rules out that run" {
+  options = "--bits 4,16,48 --dt 0.0001 --steps 3 --tolerance 0.1"
+  ran = starbits(["1,0,0,0,0,0,0", "1,0.02,0,0,0,0,0"], options)
+  expect ran.stdout.contains("stars 1 and 2 collide")
+  expect last_line(ran) == "Recommended: 16 fractional bits, with a word length of 32."
+  expect ran == saved_report("tables/coarse_collision")
 }
 
 test "with no gravity, stars may share a place" {

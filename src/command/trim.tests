@@ -19,6 +19,13 @@ test "a position that ends at -4 needs 3 integer bits" {
   expect ran == saved_report("trim/minus_four")
 }
 
+test "a position that's only reached halfway through a step counts" {
+  stars: List<Text> = ["1,-0.75,0,0,-0.5,0,0", "1,0.75,0,0,0.5,0,0"]
+  ran = starbits(stars, "--bits 8,32 --dt 1 --steps 1 --tolerance 0.01 --gravity 4 --trim")
+  expect ran.stdout.contains("8 fractional bits and 1 integer bit,")
+  expect ran == saved_report("trim/halfway")
+}
+
 test "a momentum can need all the integer bits" {
   stars: List<Text> = ["1,0,0,0,0,0,0", "100,1,0,0,0,0.25,0"]
   options = "--bits 8,32 --dt 1 --steps 2 --tolerance 0.01 --gravity 0 --integer-bits 5 --trim"

@@ -31,6 +31,19 @@ test "a twin that overflows leaves the question undecided" {
   expect ran == saved_report("twin/overflow")
 }
 
+test "there's a verdict though the reference overflows after the span" {
+  options = "--bits 24,64 --dt 0.02 --steps 3000 --tolerance 0.01 --softening 0.1"
+  ran = starbits(triangle, "{options} --integer-bits 2 --nudge 1e-8")
+  expect last_line(ran) == "Unstable: 19 doublings from t = 3.1 to t = 31.04."
+  expect ran == saved_report("twin/overflow_after_span", exit_code: 1)
+}
+
+test "a nudge that's rounded away leaves the question undecided" {
+  ran = starbits(binary, "--bits 16,32 --dt 0.05 --steps 3 --tolerance 0.001 --nudge 1e-20")
+  expect ran.stdout.contains("Undecided: rounding is too close")
+  expect ran == saved_report("twin/nudge_rounded_away")
+}
+
 test "rounding that's close to the separation leaves the question undecided" {
   options = "--bits 16,32 --dt 0.02 --steps 1200 --tolerance 0.01 --softening 0.1 --nudge 1e-8"
   ran = starbits(triangle, options)
