@@ -45,7 +45,9 @@ pub fn energy_change(run: Run, constant: Fraction) -> Fraction {
   }
 }
 
-// Roughly the bits that would show the smallest change that a pair's term can make.
+// Roughly the bits that would show the smallest change that a pair's term can make. One pair stands
+// for them all, since their denominators are usually about as long. A poor sample only changes how
+// soon like terms are merged, and never the answer.
 fn telling_bits(run: Run, constant: Fraction) -> Int {
   sample = term(run.leapfrog, constant, run.start, run.leapfrog.masses.size - 1, 0)
   2 * sample.denominator.magnitude.bit_length()
@@ -63,11 +65,11 @@ fn enclose_change(run: Run, constant: Fraction, bits: Size) -> Bounds? {
   }
 
   bulk = bulk_energy(run.leapfrog, run.start)
-  var change = Bounds.zero(), scale = Bounds.exactly(bulk.negated())
+  var change = Bounds.zero(), divisor = Bounds.exactly(bulk.negated())
   for star in 0..run.leapfrog.masses.size {
     for other in 0..star + 1 {
       invariant sums(run.leapfrog, constant, run.start, run.state, star, other)
-        .are_in(change, scale)
+        .are_in(change, divisor)
 
       before = term(run.leapfrog, constant, run.start, star, other)
       after = term(run.leapfrog, constant, run.state, star, other)
@@ -77,38 +79,41 @@ fn enclose_change(run: Run, constant: Fraction, bits: Size) -> Bounds? {
       prove Ratio.of(difference) == Ratio.of(after).plus(Ratio.of(before).negated())
       change = change.plus(difference, bits)
       prove Ratio.of(before.abs()) == Ratio.of(before).abs()
-      scale = scale.plus(before.abs(), bits)
+      divisor = divisor.plus(before.abs(), bits)
     }
   }
 
-  relative(change, scale)
+  relative(change, divisor)
 }
 
-fn relative(change: Bounds, scale: Bounds) -> Bounds? {
+fn relative(change: Bounds, divisor: Bounds) -> Bounds? {
   claim every total: Sums {
-    if total.are_in(change, scale) and result is some(found) { found.encloses(total.relative()) }
+    if total.are_in(change, divisor) and result is some(found) { found.encloses(total.relative()) }
   } by {
-    no_change_is_zero(change.abs(), total.change, total.scale)
+    no_change_is_zero(change.abs(), total.change, total.divisor)
   }
 
   size = change.abs()
   if size.high.sign() == 0 { return Bounds.zero() }
-  if scale.high.sign() == 0 { panic("stars with one velocity and no U coast or collide") }
-  if scale.low.sign() <= 0 { return none }
-  size.over(scale)
+
+  // The divisor is only 0 if the stars share one velocity and U is 0. Then either they coast, or
+  // they collide and the run stops, so the energy can't have changed.
+  if divisor.high.sign() == 0 { panic("the energy changed, though its divisor is 0") }
+  if divisor.low.sign() <= 0 { return none }
+  size.over(divisor)
 }
 
 // The change and its divisor, with their terms grouped by root.
-data Tallies { change: Tally, scale: Tally }
+data Tallies { change: Tally, divisor: Tally }
 
 fn Tallies.new(run: Run, constant: Fraction) -> Tallies {
   claim result.come_to(all_sums(run, constant))
 
   var change = Tally(Fraction.whole(0))
-  var scale = Tally(bulk_energy(run.leapfrog, run.start).negated())
+  var divisor = Tally(bulk_energy(run.leapfrog, run.start).negated())
   for star in 0..run.leapfrog.masses.size {
     for other in 0..star + 1 {
-      invariant Tallies { change, scale }.come_to(
+      invariant Tallies { change, divisor }.come_to(
         sums(run.leapfrog, constant, run.start, run.state, star, other)
       )
 
@@ -117,7 +122,7 @@ fn Tallies.new(run: Run, constant: Fraction) -> Tallies {
       first_root = root_between(run.leapfrog, run.start, star, other)
       prove Ratio.of(before.abs()) == Ratio.of(before).abs()
       prove Ratio.of(before.negated()) == Ratio.of(before).negated()
-      scale.add(first_root, before.abs())
+      divisor.add(first_root, before.abs())
       change.add(root_between(run.leapfrog, run.state, star, other), after)
       change.add(first_root, before.negated())
 
@@ -126,7 +131,7 @@ fn Tallies.new(run: Run, constant: Fraction) -> Tallies {
     }
   }
 
-  Tallies { change, scale }
+  Tallies { change, divisor }
 }
 
 // Returns none if there are too few bits to tell the change or its divisor from 0.
@@ -134,7 +139,7 @@ fn Tallies.enclose_change(self, bits: Size) -> Bounds? {
   claim every total: Sums {
     if @come_to(total) and result is some(found) { found.encloses(total.relative()) }
   } by {
-    no_change_is_zero(@change.enclose(bits).abs(), total.change, total.scale)
+    no_change_is_zero(@change.enclose(bits).abs(), total.change, total.divisor)
   }
 
   // A change of 0 can still need many bits, at which the divisor would be slow.
@@ -142,7 +147,7 @@ fn Tallies.enclose_change(self, bits: Size) -> Bounds? {
   size = change.abs()
   if size.high.sign() == 0 { return Bounds.zero() }
   if size.low.sign() == 0 { return none }
-  relative(change, @scale.enclose(bits))
+  relative(change, @divisor.enclose(bits))
 }
 
 // K - U has a term for each pair of stars, and one for each star with itself, which is its p² / 2m.
@@ -196,9 +201,9 @@ pub spec fn stands_for(change: Fraction, exact: Ratio) -> Bool {
     and (100 * change.top() <= change.bottom()) == (100 * exact.top <= exact.bottom)
 }
 
-proof fn no_change_is_zero(size: Bounds, change: Ratio, scale: Ratio) {
+proof fn no_change_is_zero(size: Bounds, change: Ratio, divisor: Ratio) {
   require size.encloses(change.abs())
-  claim if size.high.top() == 0 { change.abs().over(scale).top == 0 }
+  claim if size.high.top() == 0 { change.abs().over(divisor).top == 0 }
 }
 
 proof fn settled_bounds_decide(change: Bounds, exact: Ratio) {
@@ -219,16 +224,16 @@ pub spec fn exact_change(
 }
 
 // The change in K - U, and K + U - P² / 2M at the start.
-spec data Sums { change: Ratio, scale: Ratio }
+spec data Sums { change: Ratio, divisor: Ratio }
 
-spec fn Sums.are_in(self, change: Bounds, scale: Bounds) -> Bool {
-  change.encloses(@change) and scale.encloses(@scale)
+spec fn Sums.are_in(self, change: Bounds, divisor: Bounds) -> Bool {
+  change.encloses(@change) and divisor.encloses(@divisor)
 }
 
-spec fn Sums.relative(self) -> Ratio { @change.abs().over(@scale) }
+spec fn Sums.relative(self) -> Ratio { @change.abs().over(@divisor) }
 
 spec fn Tallies.come_to(self, total: Sums) -> Bool {
-  @change.comes_to(total.change) and @scale.comes_to(total.scale)
+  @change.comes_to(total.change) and @divisor.comes_to(total.divisor)
 }
 
 spec fn all_sums(run: Run, constant: Fraction) -> Sums {
@@ -252,12 +257,12 @@ spec fn sums(
     after = exact_term(leapfrog, constant, state, star, other - 1)
     Sums {
       change: earlier.change.plus(after.plus(before.negated())),
-      scale: earlier.scale.plus(before.abs()),
+      divisor: earlier.divisor.plus(before.abs()),
     }
   } else if star > 0 {
     sums(leapfrog, constant, start, state, star - 1, star)
   } else {
-    Sums { change: Ratio.zero(), scale: exact_bulk_energy(leapfrog, start).negated() }
+    Sums { change: Ratio.zero(), divisor: exact_bulk_energy(leapfrog, start).negated() }
   }
 }
 

@@ -34,16 +34,16 @@ test "a zero root adds nothing, and no change in no energy is 0" {
 }
 
 fn plain_change(run: Run, constant: Fraction) -> Fraction {
-  var change = Fraction.whole(0), scale = bulk_energy(run.leapfrog, run.start).negated()
+  var change = Fraction.whole(0), divisor = bulk_energy(run.leapfrog, run.start).negated()
   for star in 0..run.leapfrog.masses.size {
     for other in 0..=star {
       before = term(run.leapfrog, constant, run.start, star, other)
       change = change.plus(term(run.leapfrog, constant, run.state, star, other)).minus(before)
-      scale = scale.plus(before.abs())
+      divisor = divisor.plus(before.abs())
     }
   }
 
-  if change.sign() == 0 { change } else { change.abs().over(scale) }
+  if change.sign() == 0 { change } else { change.abs().over(divisor) }
 }
 
 test "bounds enclose the plain sum at any bits, and meet at enough" (
