@@ -3,9 +3,9 @@ import big { Integer, power }
 import ./bounds { Bounds }
 import ./fraction { Fraction }
 import ./leapfrog { Leapfrog, State }
-import ./ratio { Ratio, sums_regroup }
+import ./ratio { Ratio }
 import ./run { Run }
-import ./tally { Tally }
+import ./running_sum { Method, RunningSum, Term }
 import ./vector { Axis, Vector, total_along }
 
 const first_try_bits = 128
@@ -21,27 +21,21 @@ pub fn is_too_much(change: Fraction) -> Bool {
 pub fn energy_change(run: Run, constant: Fraction) -> Fraction {
   claim stands_for(result, exact_change(run.leapfrog, constant, run.start, run.state))
 
-  var bits: Size = first_try_bits, tallies: Tallies? = none
+  // Rounding nearly always settles it, and takes little memory, so it's tried first.
+  var bits: Size = first_try_bits
   loop {
-    invariant if tallies is some(exact) { exact.come_to(all_sums(run, constant)) }
-
-    found = match tallies {
-      none => enclose_change(run, constant, bits)
-      some(exact) => exact.enclose_change(bits)
-    }
-
-    if found is some(change) and is_settled(change) {
-      proof settled_bounds_decide(
-        change,
-        exact_change(run.leapfrog, constant, run.start, run.state),
-      )
-      return change.high
-    }
-
-    // An exact 0 or a tie only settles once nothing is rounded, which would take millions of bits
-    // if like terms weren't merged. That needs memory for every pair, so more bits are tried first.
-    if tallies is none and bits > telling_bits(run, constant) { tallies = Tallies(run, constant) }
+    rounded = Totals(run, constant, :rounding(bits))
+    if rounded.settle(bits) is some(change) { return change }
+    if bits > telling_bits(run, constant) { break }
     bits *= 2
+  }
+
+  // An exact 0 or a tie only settles once nothing is rounded, which would take millions of bits if
+  // like terms weren't merged.
+  merged = Totals(run, constant, :merging)
+  loop {
+    bits *= 2
+    if merged.settle(bits) is some(change) { return change }
   }
 }
 
@@ -50,7 +44,49 @@ pub fn energy_change(run: Run, constant: Fraction) -> Fraction {
 // soon like terms are merged, and never the answer.
 fn telling_bits(run: Run, constant: Fraction) -> Int {
   sample = term(run.leapfrog, constant, run.start, run.leapfrog.masses.size - 1, 0)
-  2 * sample.denominator.magnitude.bit_length()
+  2 * sample.value.denominator.magnitude.bit_length()
+}
+
+// The change in K - U, and its divisor.
+data Totals { change: RunningSum, divisor: RunningSum }
+
+fn Totals.new(run: Run, constant: Fraction, method: Method) -> Totals {
+  claim result.come_to(all_sums(run, constant))
+
+  var change = RunningSum(Fraction.whole(0), method)
+  var divisor = RunningSum(bulk_energy(run.leapfrog, run.start).negated(), method)
+  for star in 0..run.leapfrog.masses.size {
+    for other in 0..star + 1 {
+      invariant Totals { change, divisor }.come_to(
+        sums(run.leapfrog, constant, run.start, run.state, star, other)
+      )
+
+      before = term(run.leapfrog, constant, run.start, star, other)
+      after = term(run.leapfrog, constant, run.state, star, other)
+      change.add_change(before, after)
+      prove Ratio.of(before.value.abs()) == Ratio.of(before.value).abs()
+      divisor.add(before.key, before.value.abs())
+    }
+  }
+
+  Totals { change, divisor }
+}
+
+// Returns the energy change, or none if these bits leave it in doubt.
+fn Totals.settle(self, bits: Size) -> Fraction? {
+  claim every exact: Sums {
+    if @come_to(exact) and result is some(change) { stands_for(change, exact.relative()) }
+  }
+
+  found = try @enclose_change(bits)
+  if not is_settled(found) { return none }
+  prove every exact: Ratio {
+    if found.encloses(exact) { stands_for(found.high, exact) }
+  } by {
+    settled_bounds_decide(found, exact)
+  }
+
+  found.high
 }
 
 fn is_settled(change: Bounds) -> Bool {
@@ -58,113 +94,44 @@ fn is_settled(change: Bounds) -> Bool {
     and change.low.to_scientific() == change.high.to_scientific()
 }
 
-// Returns none if there are too few bits to tell the divisor from 0.
-fn enclose_change(run: Run, constant: Fraction, bits: Size) -> Bounds? {
-  claim if result is some(found) {
-    found.encloses(exact_change(run.leapfrog, constant, run.start, run.state))
-  }
-
-  bulk = bulk_energy(run.leapfrog, run.start)
-  var change = Bounds.zero(), divisor = Bounds.exactly(bulk.negated())
-  for star in 0..run.leapfrog.masses.size {
-    for other in 0..star + 1 {
-      invariant sums(run.leapfrog, constant, run.start, run.state, star, other)
-        .are_in(change, divisor)
-
-      before = term(run.leapfrog, constant, run.start, star, other)
-      after = term(run.leapfrog, constant, run.state, star, other)
-
-      // Subtracting before any rounding leaves exactly 0 if nothing has changed.
-      difference = after.minus(before)
-      prove Ratio.of(difference) == Ratio.of(after).plus(Ratio.of(before).negated())
-      change = change.plus(difference, bits)
-      prove Ratio.of(before.abs()) == Ratio.of(before).abs()
-      divisor = divisor.plus(before.abs(), bits)
-    }
-  }
-
-  relative(change, divisor)
-}
-
-fn relative(change: Bounds, divisor: Bounds) -> Bounds? {
-  claim every total: Sums {
-    if total.are_in(change, divisor) and result is some(found) { found.encloses(total.relative()) }
+// Returns none if there are too few bits to tell the change or its divisor from 0.
+fn Totals.enclose_change(self, bits: Size) -> Bounds? {
+  claim every exact: Sums {
+    if @come_to(exact) and result is some(found) { found.encloses(exact.relative()) }
   } by {
-    no_change_is_zero(change.abs(), total.change, total.divisor)
+    no_change_is_zero(@change.enclose(bits).abs(), exact.change, exact.divisor)
   }
 
-  size = change.abs()
+  // A change of 0 can still need many bits, at which the divisor would be slow.
+  size = @change.enclose(bits).abs()
   if size.high.sign() == 0 { return Bounds.zero() }
+  if size.low.sign() == 0 { return none }
 
   // The divisor is only 0 if the stars share one velocity and U is 0. Then either they coast, or
   // they collide and the run stops, so the energy can't have changed.
+  divisor = @divisor.enclose(bits)
   if divisor.high.sign() == 0 { panic("the energy changed, though its divisor is 0") }
   if divisor.low.sign() <= 0 { return none }
   size.over(divisor)
 }
 
-// The change and its divisor, with their terms grouped by root.
-data Tallies { change: Tally, divisor: Tally }
-
-fn Tallies.new(run: Run, constant: Fraction) -> Tallies {
-  claim result.come_to(all_sums(run, constant))
-
-  var change = Tally(Fraction.whole(0))
-  var divisor = Tally(bulk_energy(run.leapfrog, run.start).negated())
-  for star in 0..run.leapfrog.masses.size {
-    for other in 0..star + 1 {
-      invariant Tallies { change, divisor }.come_to(
-        sums(run.leapfrog, constant, run.start, run.state, star, other)
-      )
-
-      before = term(run.leapfrog, constant, run.start, star, other)
-      after = term(run.leapfrog, constant, run.state, star, other)
-      first_root = root_between(run.leapfrog, run.start, star, other)
-      prove Ratio.of(before.abs()) == Ratio.of(before).abs()
-      prove Ratio.of(before.negated()) == Ratio.of(before).negated()
-      divisor.add(first_root, before.abs())
-      change.add(root_between(run.leapfrog, run.state, star, other), after)
-      change.add(first_root, before.negated())
-
-      spec earlier = sums(run.leapfrog, constant, run.start, run.state, star, other)
-      proof sums_regroup(earlier.change, Ratio.of(after), Ratio.of(before).negated())
-    }
-  }
-
-  Tallies { change, divisor }
-}
-
-// Returns none if there are too few bits to tell the change or its divisor from 0.
-fn Tallies.enclose_change(self, bits: Size) -> Bounds? {
-  claim every total: Sums {
-    if @come_to(total) and result is some(found) { found.encloses(total.relative()) }
-  } by {
-    no_change_is_zero(@change.enclose(bits).abs(), total.change, total.divisor)
-  }
-
-  // A change of 0 can still need many bits, at which the divisor would be slow.
-  change = @change.enclose(bits)
-  size = change.abs()
-  if size.high.sign() == 0 { return Bounds.zero() }
-  if size.low.sign() == 0 { return none }
-  relative(change, @divisor.enclose(bits))
-}
-
 // K - U has a term for each pair of stars, and one for each star with itself, which is its p² / 2m.
-fn term(leapfrog: Leapfrog, constant: Fraction, state: State, star: Size, other: Size) -> Fraction {
-  claim Ratio.of(result) == exact_term(leapfrog, constant, state, star, other)
+//
+// A pair's key is its root, which is most of its denominator. The kinetic terms have no root, but
+// share a power of two in theirs, so they all go under the key 0, where no pair adds anything.
+fn term(leapfrog: Leapfrog, constant: Fraction, state: State, star: Size, other: Size) -> Term {
+  claim Ratio.of(result.value) == exact_term(leapfrog, constant, state, star, other)
 
   (bits, mass) = (leapfrog.word.fraction_bits, leapfrog.masses[star])
-  if other == star { return kinetic_energy(state.momenta[star], mass, bits) }
+  if other == star {
+    return Term { key: Integer.from_int(0), value: kinetic_energy(state.momenta[star], mass, bits) }
+  }
 
-  root = root_between(leapfrog, state, star, other)
-  if root.is_zero() { return Fraction.whole(0) }
+  root = leapfrog.gravity.root(state.positions[star], state.positions[other])
+  if root.is_zero() { return Term { key: root, value: Fraction.whole(0) } }
   pull = constant.times(mass).times(leapfrog.masses[other])
-  pull.shifted(bits).over(Fraction.from_integer(root)).negated()
-}
-
-fn root_between(leapfrog: Leapfrog, state: State, star: Size, other: Size) -> Integer {
-  leapfrog.gravity.root(state.positions[star], state.positions[other])
+  value = pull.shifted(bits).over(Fraction.from_integer(root)).negated()
+  Term { key: root, value }
 }
 
 // Returns P² / 2M, which is the part of K that's only the cluster's motion as a whole.
@@ -226,14 +193,10 @@ pub spec fn exact_change(
 // The change in K - U, and K + U - P² / 2M at the start.
 spec data Sums { change: Ratio, divisor: Ratio }
 
-spec fn Sums.are_in(self, change: Bounds, divisor: Bounds) -> Bool {
-  change.encloses(@change) and divisor.encloses(@divisor)
-}
-
 spec fn Sums.relative(self) -> Ratio { @change.abs().over(@divisor) }
 
-spec fn Tallies.come_to(self, total: Sums) -> Bool {
-  @change.comes_to(total.change) and @divisor.comes_to(total.divisor)
+spec fn Totals.come_to(self, exact: Sums) -> Bool {
+  @change.comes_to(exact.change) and @divisor.comes_to(exact.divisor)
 }
 
 spec fn all_sums(run: Run, constant: Fraction) -> Sums {

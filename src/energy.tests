@@ -24,26 +24,35 @@ test "the motion as a whole goes by the stored momenta" {
 test "a pair's term has the softened root, rounded down as in a step" {
   // The root of 2 is 22 sixteenths.
   run = after_a_step(["2, 0,0,0, 0,0,0", "11, 0,1,0, 0,0,0"], dt: "1", softening: "1")
-  expect term(run.leapfrog, number("3"), run.start, 1, 0).to_decimal(20) == "-48"
+  expect term(run.leapfrog, number("3"), run.start, 1, 0).value.to_decimal(20) == "-48"
 }
 
 test "a zero root adds nothing, and no change in no energy is 0" {
   run = after_a_step(["1, 1,1,1, 0,0,0", "1, 1,1,1, 0,0,0"], dt: "1")
-  expect term(run.leapfrog, number("1"), run.start, 1, 0).sign() == 0
+  expect term(run.leapfrog, number("1"), run.start, 1, 0).value.sign() == 0
   expect "{energy_change(run, number("1"))}" == "0"
 }
 
-fn plain_change(run: Run, constant: Fraction) -> Fraction {
+fn plain_totals(run: Run, constant: Fraction) -> (Fraction, Fraction) {
   var change = Fraction.whole(0), divisor = bulk_energy(run.leapfrog, run.start).negated()
   for star in 0..run.leapfrog.masses.size {
     for other in 0..=star {
-      before = term(run.leapfrog, constant, run.start, star, other)
-      change = change.plus(term(run.leapfrog, constant, run.state, star, other)).minus(before)
+      before = term(run.leapfrog, constant, run.start, star, other).value
+      change = change.plus(term(run.leapfrog, constant, run.state, star, other).value).minus(before)
       divisor = divisor.plus(before.abs())
     }
   }
 
+  (change, divisor)
+}
+
+fn plain_change(run: Run, constant: Fraction) -> Fraction {
+  (change, divisor) = plain_totals(run, constant)
   if change.sign() == 0 { change } else { change.abs().over(divisor) }
+}
+
+fn is_within(exact: Fraction, found: Bounds) -> Bool {
+  not found.low.exceeds(exact) and not exact.exceeds(found.high)
 }
 
 test "bounds enclose the plain sum at any bits, and meet at enough" (
@@ -54,15 +63,17 @@ test "bounds enclose the plain sum at any bits, and meet at enough" (
   var run = Run(small_cluster(stars), laws, Word { integer_bits: 15, fraction_bits: 70 })
   run.advance()
   exact = plain_change(run, laws.gravity)
-  if enclose_change(run, laws.gravity, Int(bits)) is some(loose) {
-    expect not loose.low.exceeds(exact) and not exact.exceeds(loose.high)
-  }
+  (change, divisor) = plain_totals(run, laws.gravity)
+  rounded = Totals(run, laws.gravity, :rounding(Int(bits)))
+  expect is_within(change, rounded.change.enclose(Int(bits)))
+  expect is_within(divisor, rounded.divisor.enclose(Int(bits)))
+  if rounded.enclose_change(Int(bits)) is some(loose) { expect is_within(exact, loose) }
 
-  expect enclose_change(run, laws.gravity, 10_000) is some(tight)
+  expect Totals(run, laws.gravity, :rounding(10_000)).enclose_change(10_000) is some(tight)
     and not tight.high.exceeds(tight.low)
-  expect Tallies(run, laws.gravity).enclose_change(10_000) is some(tallied)
-    and tallied.low.minus(exact).sign() == 0
-    and tallied.high.minus(exact).sign() == 0
+  expect Totals(run, laws.gravity, :merging).enclose_change(10_000) is some(merged)
+    and merged.low.minus(exact).sign() == 0
+    and merged.high.minus(exact).sign() == 0
   expect energy_change(run, laws.gravity).to_scientific() == exact.to_scientific()
 }
 
@@ -93,7 +104,9 @@ test "energies that are too faint for the first try get more bits" {
   stars = cluster(["2e-200, -1,0,0, 0,0,0", "2e-200, 1,0,0, 0,0,0"])
   var run = Run(stars, laws, Word { integer_bits: 15, fraction_bits: 800 })
   run.advance()
-  expect enclose_change(run, laws.gravity, first_try_bits) is none
+  first_try = Totals(run, laws.gravity, :rounding(first_try_bits))
+  expect first_try.divisor.enclose(first_try_bits).low.sign() <= 0
+  expect first_try.enclose_change(first_try_bits) is none
   expect energy_change(run, laws.gravity).to_scientific() == "8.3e-2"
 }
 
@@ -102,7 +115,9 @@ test "a faint U still counts when all of K is the motion as a whole" {
   stars = cluster(["0.3, 0,0,0, 10,0,0", "0.3, 1,0,0, 10,0,0"])
   var run = Run(stars, laws, Word { integer_bits: 15, fraction_bits: 1000 })
   run.advance()
-  expect enclose_change(run, laws.gravity, first_try_bits) is none
+  first_try = Totals(run, laws.gravity, :rounding(first_try_bits))
+  expect first_try.divisor.enclose(first_try_bits).low.sign() <= 0
+  expect first_try.enclose_change(first_try_bits) is none
   expect energy_change(run, laws.gravity).to_scientific()
     == plain_change(run, laws.gravity).to_scientific()
 }
