@@ -1,9 +1,9 @@
 // A run that's finer than the reference, which may have rounded away the same detail as the run
 // that it vouched for. The nudged twin's departure from the reference is found in the same way.
+import ./comparison { has_strayed }
 import ./distance { Distance }
 import ./fraction { Fraction }
 import ./run { Run }
-import ./trial { has_strayed }
 
 pub data CheckRun {
   run: Run,

@@ -1,7 +1,8 @@
 // A row of the table of digits over time.
+import ./comparison { is_furthest }
 import ./distance { Distance }
 import ./run { Run }
-import ./trial { Trial, is_worst_error }
+import ./trial { Trial }
 
 // Each trial's worst error up to a step, or none if it has overflowed.
 pub data Checkpoint { step: Size, worst_errors: List<Distance?> }
@@ -9,7 +10,7 @@ pub data Checkpoint { step: Size, worst_errors: List<Distance?> }
 pub fn Checkpoint.new(trials: [Trial], reference: Run) -> Checkpoint {
   proved require every trial in trials {
     trial.is_level_with(reference)
-      and is_worst_error(trial.worst_error, trial.run, reference, trial.run.steps + 1)
+      and is_furthest(trial.worst_error, trial.run, reference, trial.run.steps + 1)
   }
 
   claim result.is_true_of(trials, reference)
@@ -29,7 +30,7 @@ pub spec fn Checkpoint.is_true_of(self, trials: [Trial], reference: Run) -> Bool
 spec fn is_entry(worst: Distance?, step: Int, run: Run, reference: Run) -> Bool {
   opaque
   (worst is none) == run.has_overflowed_by(step)
-    and if worst is some(error) { is_worst_error(error, run, reference, step + 1) }
+    and if worst is some(error) { is_furthest(error, run, reference, step + 1) }
 }
 
 // A checkpoint is about the past, so it stays true as the runs go on.

@@ -1,11 +1,11 @@
 // Nudges the stars, and measures how far that takes the cluster from the reference.
 import ./check_run { CheckRun }
+import ./comparison { is_furthest }
 import ./distance { Distance }
 import ./energy { energy_change, exact_change, stands_for }
 import ./fraction { Fraction }
 import ./stars { Star }
 import ./study { Plan, Study }
-import ./trial { is_worst_error }
 import ./twins { Twins }
 
 pub data Row { step: Size, separation: Distance, rounding: Distance, energy_change: Fraction }
@@ -133,7 +133,7 @@ spec fn Experiment.has_span_of(self, stars: [Star], study: Study) -> Bool {
 spec fn Row.is_true_of(self, twins: Twins, plan: Plan) -> Bool {
   opaque
   run = twins.reference.run
-  is_worst_error(@separation, run, twins.twin.run, @step + 1)
+  is_furthest(@separation, run, twins.twin.run, @step + 1)
     and twins.is_rounding_at(@step, @rounding)
     and stands_for(
       @energy_change,

@@ -2,13 +2,14 @@
 import parallel
 import ./check_run { CheckRun }
 import ./checkpoint { Checkpoint, checkpoints_stay_true }
+import ./comparison { has_strayed }
 import ./distance { Distance }
 import ./fraction { Fraction }
 import ./leapfrog { Physics }
 import ./precisions { Precisions }
 import ./run { Run }
 import ./stars { Star }
-import ./trial { Trial, has_strayed }
+import ./trial { Trial }
 import ./word { Bits, Word }
 
 pub data Plan {

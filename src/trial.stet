@@ -1,5 +1,6 @@
 // A run that's compared with the finest one, the reference, at the start and after every step.
-import ./distance { Distance, are_apart, gaps_keep_order, largest_gap, share_place, worst_gap }
+import ./comparison { has_strayed, is_furthest, worst_gap_of }
+import ./distance { Distance, gaps_keep_order, largest_gap, share_place }
 import ./fraction { Fraction }
 import ./run { Run }
 
@@ -70,30 +71,12 @@ pub spec fn Trial.is_level_with(self, reference: Run) -> Bool {
 
 // Whether `departure` and `worst_error` are right for the first `count` states of the two runs.
 pub spec fn Trial.has_compared(self, count: Int, reference: Run, tolerance: Fraction) -> Bool {
-  is_worst_error(@worst_error, @run, reference, count) and match @departure {
+  is_furthest(@worst_error, @run, reference, count) and match @departure {
     none => every step in 0..count { not has_strayed(@run, reference, step, tolerance) }
     some(first) => first < count
       and has_strayed(@run, reference, first, tolerance)
       and every step in 0..first { not has_strayed(@run, reference, step, tolerance) }
   }
-}
-
-pub spec fn has_strayed(run: Run, reference: Run, step: Int, tolerance: Fraction) -> Bool {
-  run.history.get(step) is some(coarse)
-    and reference.history.get(step) is some(fine)
-    and are_apart(coarse, run.word().fraction_bits, fine, reference.word().fraction_bits, tolerance)
-}
-
-// Whether `error` is the furthest that any star has been from its place in the reference, over the
-// first `count` states of the two runs.
-pub spec fn is_worst_error(error: Distance, run: Run, reference: Run, count: Int) -> Bool {
-  0 <= count <= min(run.steps, reference.steps) + 1
-    and error.is_gap(worst_gap_of(run, reference, count), reference.word().fraction_bits)
-}
-
-pub spec fn worst_gap_of(run: Run, reference: Run, count: Int) -> Int {
-  extra_bits = reference.word().fraction_bits - run.word().fraction_bits
-  worst_gap(run.history[..count], reference.history[..count], extra_bits)
 }
 
 // A precision is never credited with a digit that it lost, nor denied one that it kept. A decimal
@@ -105,7 +88,7 @@ pub proof fn credits_only_surviving_digits(
   count: Int,
   place: Int,
 ) {
-  require is_worst_error(error, run, reference, count), place > 0
+  require is_furthest(error, run, reference, count), place > 0
 
   spec coarse_bits = run.word().fraction_bits
   spec fine_bits = reference.word().fraction_bits

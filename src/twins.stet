@@ -1,9 +1,9 @@
 // The reference, its nudged twin and their two finer copies, which take their steps together.
-import ./distance { Distance, largest_gap }
+import ./comparison { distance_now, furthest, is_furthest, worst_gap_of }
+import ./distance { Distance }
 import ./run { Run, Stop }
 import ./stars { Star }
 import ./study { Plan }
-import ./trial { is_worst_error, worst_gap_of }
 
 const finer_copy_extra_bits = 64
 
@@ -19,7 +19,7 @@ fn Pair.new(plan: Plan) -> Pair {
 
   run = plan.start(plan.precisions.finest())
   finer = plan.start(plan.precisions.finest() + finer_copy_extra_bits)
-  Pair { rounding: gap(run, finer), run, finer }
+  Pair { rounding: distance_now(run, finer), run, finer }
 }
 
 fn Pair.advance(edit self) {
@@ -42,7 +42,7 @@ pub type Twins {
   claim @reference.is_at(@step) and @twin.is_at(@step)
   claim @reference.finer.word().fraction_bits == @twin.finer.word().fraction_bits
   claim if @are_going() {
-    is_worst_error(@separation, @reference.run, @twin.run, @step + 1)
+    is_furthest(@separation, @reference.run, @twin.run, @step + 1)
   }
 
 pub fn Twins.new(plan: Plan, nudged: Plan) -> Twins {
@@ -51,7 +51,7 @@ pub fn Twins.new(plan: Plan, nudged: Plan) -> Twins {
   claim result.reference.solves(plan.stars, plan) and result.twin.solves(nudged.stars, nudged)
 
   (reference, twin) = (Pair(plan), Pair(nudged))
-  Twins { separation: gap(reference.run, twin.run), reference, twin, step: 0 }
+  Twins { separation: distance_now(reference.run, twin.run), reference, twin, step: 0 }
 }
 
 // Stops early at a step in which any run overflows.
@@ -99,28 +99,6 @@ pub fn Twins.rounding(self) -> Distance {
   larger
 }
 
-// Brings the furthest that two runs have been apart up to date with their latest step.
-fn furthest(earlier: Distance, coarse: Run, fine: Run) -> Distance {
-  claim if coarse.steps == fine.steps and is_worst_error(earlier, coarse, fine, fine.steps) {
-    is_worst_error(result, coarse, fine, fine.steps + 1)
-  }
-
-  spec extra_bits = fine.word().fraction_bits - coarse.word().fraction_bits
-  spec latest = largest_gap(coarse.state.positions, fine.state.positions, extra_bits)
-  prove if coarse.steps == fine.steps {
-    worst_gap_of(coarse, fine, fine.steps + 1)
-      == max(worst_gap_of(coarse, fine, fine.steps), latest)
-  }
-
-  earlier.max(gap(coarse, fine))
-}
-
-fn gap(coarse: Run, fine: Run) -> Distance {
-  claim if coarse.steps == 0 and fine.steps == 0 { is_worst_error(result, coarse, fine, 1) }
-
-  Distance.between(coarse.state, coarse.word().fraction_bits, fine.state, fine.word().fraction_bits)
-}
-
 // Whether both runs follow the plan from these stars, at its finest precision and 64 bits finer.
 pub spec fn Pair.solves(self, stars: [Star], plan: Plan) -> Bool {
   @run.solves(stars, plan.physics)
@@ -139,7 +117,7 @@ pub spec fn Twins.are_going(self) -> Bool { @reference.is_going() and @twin.is_g
 spec fn Pair.is_at(self, step: Int) -> Bool {
   @run.last_step() == step
     and @finer.last_step() == step
-    and if @is_going() { is_worst_error(@rounding, @run, @finer, step + 1) }
+    and if @is_going() { is_furthest(@rounding, @run, @finer, step + 1) }
 }
 
 // Whether `rounding` is the furthest that either run has been from its finer copy, up to this step.

@@ -1,9 +1,9 @@
 // What the rows of an experiment say about the cluster.
+import ./comparison { has_strayed }
 import ./energy
 import ./experiment { Row }
 import ./fraction { Fraction }
 import ./study { Study }
-import ./trial { has_strayed }
 
 // How often the separation doubled between two steps.
 pub data Growth { doublings: Size, from: Size, to: Size }
