@@ -11,8 +11,8 @@ pub fn distance_now(coarse: Run, fine: Run) -> Distance {
 }
 
 // Brings the furthest that two runs have been apart up to date with their latest step.
-pub fn furthest(earlier: Distance, coarse: Run, fine: Run) -> Distance {
-  claim if coarse.steps == fine.steps and is_furthest(earlier, coarse, fine, fine.steps) {
+pub fn furthest(take earlier: Distance, coarse: Run, fine: Run) -> Distance {
+  claim if coarse.steps == fine.steps and is_furthest(old earlier, coarse, fine, fine.steps) {
     is_furthest(result, coarse, fine, fine.steps + 1)
   }
 

@@ -55,14 +55,18 @@ pub fn Distance.exceeds(self, limit: Fraction) -> Bool {
   @squared.exceeds(limit.times(limit))
 }
 
-pub fn Distance.max(self, other: Distance) -> Distance {
+pub fn Distance.max(take self, take other: Distance) -> Distance {
   claim every gap: Int, other_gap: Int, bits: Int {
-    if @is_gap(gap, bits) and other.is_gap(other_gap, bits) {
+    if (old self).is_gap(gap, bits) and (old other).is_gap(other_gap, bits) {
       result.is_gap(max(gap, other_gap), bits)
     }
   }
 
-  Distance { squared: @squared.max(other.squared) }
+  claim every limit: Fraction {
+    result.is_beyond(limit) == ((old self).is_beyond(limit) or (old other).is_beyond(limit))
+  }
+
+  if other.squared.exceeds(@squared) { other } else { self }
 }
 
 // Returns the largest n for which this is at least 2^n times `smaller`.

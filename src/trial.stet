@@ -1,6 +1,6 @@
 // A run that's compared with the finest one, the reference, at the start and after every step.
-import ./comparison { has_strayed, is_furthest, worst_gap_of }
-import ./distance { Distance, gaps_keep_order, largest_gap, share_place }
+import ./comparison { furthest, has_strayed, is_furthest }
+import ./distance { Distance, share_place }
 import ./fraction { Fraction }
 import ./run { Run }
 
@@ -37,22 +37,8 @@ fn Trial.compare(edit self, reference: Run, tolerance: Fraction) {
   require @run.steps == reference.steps
   claim identical(@run, old @run) and @has_compared(@run.steps + 1, reference, tolerance)
 
-  error = Distance.between(
-    @run.state,
-    @run.word().fraction_bits,
-    reference.state,
-    reference.word().fraction_bits,
-  )
-  if @departure is none and error.exceeds(tolerance) { @departure = @run.steps }
-
-  spec extra_bits = reference.word().fraction_bits - @run.word().fraction_bits
-  spec gap = largest_gap(@run.state.positions, reference.state.positions, extra_bits)
-  spec earlier = worst_gap_of(@run, reference, @run.steps)
-
-  // The worst gap is now this step's, or the worst of the earlier ones.
-  prove worst_gap_of(@run, reference, @run.steps + 1) == max(earlier, gap)
-  proof gaps_keep_order(error, gap, @worst_error, earlier, reference.word().fraction_bits)
-  if error.squared.exceeds(@worst_error.squared) { @worst_error = error }
+  @worst_error = furthest(@worst_error, @run, reference)
+  if @departure is none and @worst_error.exceeds(tolerance) { @departure = @run.steps }
 }
 
 // Whether the trial has been compared at every step that the reference took, until it overflowed.
@@ -72,7 +58,8 @@ pub spec fn Trial.is_level_with(self, reference: Run) -> Bool {
 // Whether `departure` and `worst_error` are right for the first `count` states of the two runs.
 pub spec fn Trial.has_compared(self, count: Int, reference: Run, tolerance: Fraction) -> Bool {
   is_furthest(@worst_error, @run, reference, count) and match @departure {
-    none => every step in 0..count { not has_strayed(@run, reference, step, tolerance) }
+    none => not @worst_error.is_beyond(tolerance)
+      and every step in 0..count { not has_strayed(@run, reference, step, tolerance) }
     some(first) => first < count
       and has_strayed(@run, reference, first, tolerance)
       and every step in 0..first { not has_strayed(@run, reference, step, tolerance) }

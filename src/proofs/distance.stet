@@ -1,17 +1,6 @@
 // Lemmas that carry facts about whole-number gaps over to distances and their digits.
 part of distance
 
-pub proof fn gaps_keep_order(
-  one: Distance,
-  one_gap: Int,
-  other: Distance,
-  other_gap: Int,
-  bits: Int,
-) {
-  require one.is_gap(one_gap, bits), other.is_gap(other_gap, bits)
-  claim one.squared.is_above(other.squared) == (one_gap > other_gap)
-}
-
 // The worst error spares a decimal place just when every pair of states shares it.
 pub proof fn worst_gap_decides_place(
   error: Distance,
