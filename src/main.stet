@@ -7,6 +7,8 @@ import ./fraction { Fraction, NonNegative, Positive }
 import ./leapfrog { Physics }
 import ./precisions { Precisions }
 import ./report
+import ./report/final_stars
+import ./report/twin_section
 import ./stars { Star }
 import ./study { Plan, Study }
 import ./word { Bits }
@@ -65,10 +67,10 @@ fn Options.answer(self, take cluster: List<Star>) -> (Text, Exit) {
   study = Study.conduct(@plan(cluster))
   var text = report.render(study, @trim)
   if @nudge is some(nudge) {
-    text += "\n{report.twin_section(study, Experiment.conduct(study, nudge))}"
+    text += "\n{twin_section.render(study, Experiment.conduct(study, nudge))}"
   }
 
-  if @final_stars { text += "\n{report.final_stars(study)}" }
+  if @final_stars { text += "\n{final_stars.render(study)}" }
   (text, if study.recommended() is none { :nothing_recommended } else { :recommended })
 }
 
@@ -81,7 +83,7 @@ pub proof fn nudge_changes_nothing_else(options: Options, cluster: List<Star>) {
       and Study.conduct(plain.plan(cluster)) returns study
       and report.render(study, options.trim) returns before
       and Experiment.conduct(study, nudge) returns experiment
-      and report.twin_section(study, experiment) returns section {
+      and twin_section.render(study, experiment) returns section {
     exit == plain_exit
       and plain_text.starts_with(before)
       and text.bytes == before.bytes + ['\n'] + section.bytes + plain_text.bytes[before.size..]

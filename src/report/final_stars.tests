@@ -1,7 +1,6 @@
-import ./fraction { Fraction }
-import ./helpers { number, physics, plan_for }
-import ./stars { Star }
-import ./vector { Vector }
+import ../helpers { number, physics, plan_for }
+import ../stars { Star }
+import ../vector { Vector }
 
 // Its mass is (1 + mantissa) × 10^exponent, and its momentum is in units of the last bit.
 data DrawnStar { mantissa: u8, exponent: i8, momentum: [i16; 3] }
@@ -17,7 +16,7 @@ test "a final velocity gives back the very momentum that's stored" (drawn: Drawn
   })
 
   study = Study.conduct(plan_for(stars, "{coarse},{bits}", physics(dt: "1")))
-  text = final_stars(study)
+  text = render(study)
   for index, star in stars {
     cells = text.lines()[2 + index].words().list()
     units = cells[4..].map(cell => number(cell).times(star.mass).times(one).rounded(:half_even))
