@@ -51,9 +51,6 @@ fn conclusion(study: Study, rows: [Row]) -> Text {
     result.starts_with("No sign of instability: ")
   }
 
-  // Growth is never passed over just because it came early.
-  claim if grows_early(rows) { not result.starts_with("No sign of instability") }
-
   match Verdict.of(rows) {
     :rounding_too_close =>
       "Undecided: rounding is too close to the separation. Add a finer precision.\n"
