@@ -20,7 +20,7 @@ pub fn render(study: Study, trim: Bool) -> Text {
 pub proof fn trim_changes_one_line(study: Study) {
   claim if render(study, true) returns trimmed and render(study, false) returns plain {
     if study.recommended() is some(run) {
-      (before, after) = (measurements(study), warning(study, run))
+      (before, after) = (measurements(study), warning(study))
       trimmed == "{before}\n{recommended_line(run, true)}\n{after}"
         and plain == "{before}\n{recommended_line(run, false)}\n{after}"
     } else {
@@ -60,7 +60,7 @@ fn recommendation(study: Study, trim: Bool) -> Text {
     return "Nothing is recommended, because the reference overflows. Try {remedy}.\n"
   }
 
-  "{recommended_line(run, trim)}\n{warning(study, run)}"
+  "{recommended_line(run, trim)}\n{warning(study)}"
 }
 
 fn recommended_line(run: Run, trim: Bool) -> Text {
@@ -73,8 +73,8 @@ fn recommended_line(run: Run, trim: Bool) -> Text {
   "Recommended: {bits}, with a word length of {word.length().with_commas()}."
 }
 
-fn warning(study: Study, recommended: Run) -> Text {
-  if recommended.word() == study.reference.word() {
+fn warning(study: Study) -> Text {
+  if study.recommends_reference() {
     "That's the reference itself, which nothing has checked. Add a finer precision.\n"
   } else if check_run_warning(study) is some(text) {
     text

@@ -170,6 +170,12 @@ pub fn Study.recommended(self) -> read Run? {
   @trials[index].run
 }
 
+pub fn Study.recommends_reference(self) -> Bool {
+  claim result == (@recommended() is some(run) and identical(run, @reference))
+
+  @recommended() is some(run) and run.word() == @reference.word()
+}
+
 pub spec fn Study.stayed_close(self, run: Run) -> Bool {
   every step in 0..=@plan.steps { not has_strayed(run, @reference, step, @plan.tolerance) }
 }
@@ -188,7 +194,7 @@ pub fn Study.check_run(self) -> CheckRun? {
   }
 
   checked = try @recommended()
-  if checked.word() == @reference.word() { return none }
+  if @recommends_reference() { return none }
   bits = @plan.precisions.finest() + check_run_extra_bits
   CheckRun.conduct(@plan.start(bits), checked, @plan.tolerance)
 }

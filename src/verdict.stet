@@ -101,7 +101,7 @@ pub fn Growth.bits_needed(self, study: Study) -> Int? {
   // The rate is never applied to steps before those that it was measured over.
   claim (result is not none) == (needs_reference(study) and departs_no_sooner(study, @from))
 
-  if (try study.recommended()).word() != study.reference.word() { return none }
+  if not study.recommends_reference() { return none }
   next_finest = study.trials[study.trials.size - 1]
   departure = try next_finest.departure
   if departure < @from { return none }
