@@ -6,6 +6,7 @@ import ./experiment { Experiment }
 import ./fraction { Fraction, NonNegative, Positive }
 import ./leapfrog { Physics }
 import ./precisions { Precisions }
+import ./recommendation { Recommendation }
 import ./report
 import ./report/final_stars
 import ./report/twin_section
@@ -63,9 +64,14 @@ fn Options.plan(self, take cluster: List<Star>) -> Plan {
   }
 }
 
+// The report says that the runs were taken backward, so they have to be.
+claim before report.render(study, _) { Study.rewinds_exactly(study) returned true }
+
 fn Options.answer(self, take cluster: List<Star>) -> (Text, Exit) {
   study = Study.conduct(@plan(cluster))
-  var text = report.render(study, @trim)
+  if not study.rewinds_exactly() { panic("a run didn't rewind to its start") }
+
+  var text = report.render(study, Recommendation.of(study, @trim))
   if @nudge is some(nudge) {
     text += "\n{twin_section.render(study, Experiment.conduct(study, nudge))}"
   }
@@ -81,7 +87,8 @@ pub proof fn nudge_changes_nothing_else(options: Options, cluster: List<Star>) {
       and options.answer(cluster) returns (text, exit)
       and plain.answer(cluster) returns (plain_text, plain_exit)
       and Study.conduct(plain.plan(cluster)) returns study
-      and report.render(study, options.trim) returns before
+      and Recommendation.of(study, options.trim) returns recommendation
+      and report.render(study, recommendation) returns before
       and Experiment.conduct(study, nudge) returns experiment
       and twin_section.render(study, experiment) returns section {
     exit == plain_exit
@@ -95,8 +102,10 @@ pub proof fn trim_changes_nothing_else(options: Options, cluster: List<Star>) {
   claim if Options { ..options, trim: true }.answer(cluster) returns (text, exit)
       and Options { ..options, trim: false }.answer(cluster) returns (plain_text, plain_exit)
       and Study.conduct(options.plan(cluster)) returns study
-      and report.render(study, true) returns trimmed
-      and report.render(study, false) returns plain {
+      and Recommendation.of(study, true) returns with_trim
+      and report.render(study, with_trim) returns trimmed
+      and Recommendation.of(study, false) returns without_trim
+      and report.render(study, without_trim) returns plain {
     exit == plain_exit
       and plain_text.starts_with(plain)
       and text.bytes == trimmed.bytes + plain_text.bytes[plain.size..]
