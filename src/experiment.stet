@@ -1,6 +1,6 @@
 // Nudges the stars, and measures how far that takes the cluster from the reference.
-import ./check_run { CheckRun }
 import ./comparison { is_furthest }
+import ./departure_search { DepartureSearch }
 import ./distance { Distance }
 import ./energy { energy_change, exact_change, stands_for }
 import ./fraction { Fraction }
@@ -8,13 +8,14 @@ import ./stars { Star }
 import ./study { Plan, Study }
 import ./twins { Twins }
 
-pub data Row { step: Size, separation: Distance, rounding: Distance, energy_change: Fraction }
+// A row of the table that compares the reference with its twin.
+pub data TwinRow { step: Size, separation: Distance, rounding: Distance, energy_change: Fraction }
 
-fn Row.new(twins: Twins, plan: Plan) -> Row {
+fn TwinRow.new(twins: Twins, plan: Plan) -> TwinRow {
   proved require twins.are_going()
   claim result.step == twins.step and result.is_true_of(twins, plan)
 
-  Row {
+  TwinRow {
     step: twins.step,
     separation: twins.separation,
     rounding: twins.rounding(),
@@ -25,8 +26,8 @@ fn Row.new(twins: Twins, plan: Plan) -> Row {
 pub type Experiment {
   pub readonly span: Size,  // The step at which the twin departs, or else the last.
   pub readonly twins: Twins,
-  pub readonly rows: List<Row>,  // They stop short if a run overflows.
-  first_pass: ProofOnly<CheckRun>,
+  pub readonly rows: List<TwinRow>,  // They stop short if a run overflows.
+  first_pass: ProofOnly<DepartureSearch>,
 }
   claim @twins.step <= @span
   claim if @twins.are_going() {
@@ -47,10 +48,10 @@ pub fn Experiment.conduct(study: Study, nudge: Fraction) -> Experiment {
 
   // The rows' steps depend on the span, and a run doesn't store its past, so a first pass finds it.
   twin = nudged.start(plan.precisions.finest())
-  first_pass = CheckRun.conduct(twin, study.reference, plan.tolerance)
+  first_pass = DepartureSearch.conduct(twin, study.reference, plan.tolerance)
   span = first_pass.departure else plan.steps
 
-  var twins = Twins(plan, nudged), rows = List<Row>()
+  var twins = Twins(plan, nudged), rows = List<TwinRow>()
   steps = row_steps(span)
   for index, step in steps {
     invariant twins.reference.solves(plan.stars, plan) and twins.twin.solves(nudged.stars, plan)
@@ -65,7 +66,7 @@ pub fn Experiment.conduct(study: Study, nudge: Fraction) -> Experiment {
     }
 
     if twins.overflow() is not none { break }
-    rows.push(Row(twins, plan))
+    rows.push(TwinRow(twins, plan))
   }
 
   Experiment { span, twins, rows, first_pass: proof_only(first_pass) }
@@ -122,7 +123,7 @@ fn row_steps(span: Size) -> List<Size> {
 // Whether the span ends at the first step where a run of these stars, in the reference's word, is
 // beyond the tolerance from the reference, or else at the last step.
 spec fn Experiment.has_span_of(self, stars: [Star], study: Study) -> Bool {
-  @first_pass.has_checked(study.reference, study.plan.tolerance)
+  @first_pass.has_followed(study.reference, study.plan.tolerance)
     and @first_pass.run.solves(stars, study.plan.physics)
     and @first_pass.run.word() == study.reference.word()
     and @span == (@first_pass.departure else study.plan.steps)
@@ -130,7 +131,7 @@ spec fn Experiment.has_span_of(self, stars: [Star], study: Study) -> Bool {
 
 // Whether the row's distances are the largest of any star, at any step up to its own, and its
 // energy change is the reference's at that step.
-spec fn Row.is_true_of(self, twins: Twins, plan: Plan) -> Bool {
+spec fn TwinRow.is_true_of(self, twins: Twins, plan: Plan) -> Bool {
   opaque
   run = twins.reference.run
   is_furthest(@separation, run, twins.twin.run, @step + 1)
@@ -142,7 +143,7 @@ spec fn Row.is_true_of(self, twins: Twins, plan: Plan) -> Bool {
 }
 
 // A row is about the past, so it stays true as the runs go on.
-proof fn Row.stays_true(self, earlier: Twins, twins: Twins, plan: Plan) {
+proof fn TwinRow.stays_true(self, earlier: Twins, twins: Twins, plan: Plan) {
   require @is_true_of(earlier, plan), twins.continues(earlier)
   claim @is_true_of(twins, plan)
 }

@@ -1,8 +1,8 @@
 // Runs all the precisions side by side, and recommends one.
 import parallel
-import ./check_run { CheckRun }
 import ./checkpoint { Checkpoint, checkpoints_stay_true }
 import ./comparison { has_strayed }
+import ./departure_search { DepartureSearch }
 import ./distance { Distance }
 import ./fraction { Fraction }
 import ./leapfrog { Physics }
@@ -182,12 +182,13 @@ pub spec fn Study.stayed_close(self, run: Run) -> Bool {
 
 const check_run_extra_bits = 64
 
-// Compares the recommended run with a finer one than the reference, unless it's the reference.
-pub fn Study.check_run(self) -> CheckRun? {
+// Compares the recommended run with a finer one than the reference, which may have rounded away the
+// same detail as the run that it vouched for. There's none unless a cheaper run is recommended.
+pub fn Study.check_run(self) -> DepartureSearch? {
   claim (result is not none)
     == (@recommended() is some(run) and run.word().fraction_bits < @reference.word().fraction_bits)
   claim if result is some(finer) and @recommended() is some(run) {
-    finer.has_checked(run, @plan.tolerance)
+    finer.has_followed(run, @plan.tolerance)
       and finer.run.solves(@plan.stars, @plan.physics)
       and finer.run.word().integer_bits == @plan.integer_bits
       and finer.run.word().fraction_bits == @reference.word().fraction_bits + 64
@@ -196,5 +197,5 @@ pub fn Study.check_run(self) -> CheckRun? {
   checked = try @recommended()
   if @recommends_reference() { return none }
   bits = @plan.precisions.finest() + check_run_extra_bits
-  CheckRun.conduct(@plan.start(bits), checked, @plan.tolerance)
+  DepartureSearch.conduct(@plan.start(bits), checked, @plan.tolerance)
 }

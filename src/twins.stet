@@ -8,21 +8,21 @@ import ./study { Plan }
 const finer_copy_extra_bits = 64
 
 // A run and its finer copy.
-pub data Pair {
+pub data RunAndCopy {
   run: Run,
   finer: Run,
   rounding: Distance,  // The furthest apart that they've been.
 }
 
-fn Pair.new(plan: Plan) -> Pair {
+fn RunAndCopy.new(plan: Plan) -> RunAndCopy {
   claim result.solves(plan.stars, plan) and result.is_at(0)
 
   run = plan.start(plan.precisions.finest())
   finer = plan.start(plan.precisions.finest() + finer_copy_extra_bits)
-  Pair { rounding: distance_now(run, finer), run, finer }
+  RunAndCopy { rounding: distance_now(run, finer), run, finer }
 }
 
-fn Pair.advance(edit self) {
+fn RunAndCopy.advance(edit self) {
   proved require @is_going() and @is_at(@run.steps)
   claim @continues(old self) and @is_at(old @run.steps + 1)
 
@@ -33,8 +33,8 @@ fn Pair.advance(edit self) {
 
 // The distances mean nothing once a run has overflowed, since it's then a step behind.
 pub type Twins {
-  pub readonly reference: Pair,
-  pub readonly twin: Pair,
+  pub readonly reference: RunAndCopy,
+  pub readonly twin: RunAndCopy,
   pub readonly step: Size,
   pub readonly separation: Distance,  // The furthest that the twin has been from the reference.
 }
@@ -50,7 +50,7 @@ pub fn Twins.new(plan: Plan, nudged: Plan) -> Twins {
   claim result.step == 0
   claim result.reference.solves(plan.stars, plan) and result.twin.solves(nudged.stars, nudged)
 
-  (reference, twin) = (Pair(plan), Pair(nudged))
+  (reference, twin) = (RunAndCopy(plan), RunAndCopy(nudged))
   Twins { separation: distance_now(reference.run, twin.run), reference, twin, step: 0 }
 }
 
@@ -100,7 +100,7 @@ pub fn Twins.rounding(self) -> Distance {
 }
 
 // Whether both runs follow the plan from these stars, at its finest precision and 64 bits finer.
-pub spec fn Pair.solves(self, stars: [Star], plan: Plan) -> Bool {
+pub spec fn RunAndCopy.solves(self, stars: [Star], plan: Plan) -> Bool {
   @run.solves(stars, plan.physics)
     and @finer.solves(stars, plan.physics)
     and @run.word().integer_bits == plan.integer_bits
@@ -109,12 +109,12 @@ pub spec fn Pair.solves(self, stars: [Star], plan: Plan) -> Bool {
     and @finer.word().fraction_bits == plan.precisions.finest() + 64
 }
 
-spec fn Pair.is_going(self) -> Bool { @run.overflow is none and @finer.overflow is none }
+spec fn RunAndCopy.is_going(self) -> Bool { @run.overflow is none and @finer.overflow is none }
 
 pub spec fn Twins.are_going(self) -> Bool { @reference.is_going() and @twin.is_going() }
 
 // Whether each run has taken just this many steps, or overflowed in the last of them.
-spec fn Pair.is_at(self, step: Int) -> Bool {
+spec fn RunAndCopy.is_at(self, step: Int) -> Bool {
   @run.last_step() == step
     and @finer.last_step() == step
     and if @is_going() { is_furthest(@rounding, @run, @finer, step + 1) }
@@ -129,10 +129,10 @@ pub spec fn Twins.is_rounding_at(self, step: Int, rounding: Distance) -> Bool {
     )
 }
 
-spec fn Pair.steps(self) -> Int { min(@run.steps, @finer.steps) }
-spec fn Pair.worst_gap(self, step: Int) -> Int { worst_gap_of(@run, @finer, step + 1) }
+spec fn RunAndCopy.steps(self) -> Int { min(@run.steps, @finer.steps) }
+spec fn RunAndCopy.worst_gap(self, step: Int) -> Int { worst_gap_of(@run, @finer, step + 1) }
 
-spec fn Pair.continues(self, earlier: Pair) -> Bool {
+spec fn RunAndCopy.continues(self, earlier: RunAndCopy) -> Bool {
   @run.continues(earlier.run) and @finer.continues(earlier.finer)
 }
 

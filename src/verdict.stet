@@ -1,7 +1,7 @@
 // What the rows of an experiment say about the cluster.
 import ./comparison { has_strayed }
 import ./energy
-import ./experiment { Row }
+import ./experiment { TwinRow }
 import ./fraction { Fraction }
 import ./study { Study }
 
@@ -18,7 +18,7 @@ pub type Verdict =
 const unstable_doublings = 10
 const early_doublings = 20
 
-pub fn Verdict.of(rows: [Row]) -> Verdict {
+pub fn Verdict.of(rows: [TwinRow]) -> Verdict {
   claim (result is :rounding_too_close) == not has_small_rounding(rows)
   claim (result is :unstable(_) | :grew_early(_) | :no_sign(_))
     == (has_small_rounding(rows) and keeps_energy(rows))
@@ -45,49 +45,49 @@ pub fn Verdict.of(rows: [Row]) -> Verdict {
   if early.doublings >= early_doublings { :grew_early(early) } else { :no_sign(late) }
 }
 
-fn Growth.between(from: Row, to: Row) -> Growth {
+fn Growth.between(from: TwinRow, to: TwinRow) -> Growth {
   Growth { doublings: to.separation.doublings_from(from.separation), from: from.step, to: to.step }
 }
 
 // A tenth of a distance has a hundredth of its square.
-fn is_rounding_too_close(row: Row) -> Bool {
+fn is_rounding_too_close(row: TwinRow) -> Bool {
   not row.separation.squared.exceeds(row.rounding.squared.times(Fraction.whole(100)))
 }
 
-pub spec fn has_small_rounding(rows: [Row]) -> Bool {
+pub spec fn has_small_rounding(rows: [TwinRow]) -> Bool {
   every row in rows { row.separation.is_over(10, row.rounding) }
 }
 
-pub spec fn keeps_energy(rows: [Row]) -> Bool {
+pub spec fn keeps_energy(rows: [TwinRow]) -> Bool {
   every row in rows { 100 * row.energy_change.top() <= row.energy_change.bottom() }
 }
 
-spec fn span(rows: [Row]) -> Int { rows.last()?.step else 0 }
+spec fn span(rows: [TwinRow]) -> Int { rows.last()?.step else 0 }
 
 // Whether the separation doubled 20 times or more in the first tenth of the span.
-pub spec fn grows_early(rows: [Row]) -> Bool {
+pub spec fn grows_early(rows: [TwinRow]) -> Bool {
   rows.first_where(row => row.step == 0) is some(start)
     and rows.first_where(row => row.step == span(rows) / 10) is some(tenth)
     and tenth.separation.has_doubled(20, start.separation)
 }
 
 // Whether it doubled 10 times or more after that.
-pub spec fn grows_late(rows: [Row]) -> Bool {
+pub spec fn grows_late(rows: [TwinRow]) -> Bool {
   rows.first_where(row => row.step == span(rows) / 10) is some(tenth)
     and rows.last() is some(last)
     and last.separation.has_doubled(10, tenth.separation)
 }
 
-spec fn Growth.is_early_in(self, rows: [Row]) -> Bool {
+spec fn Growth.is_early_in(self, rows: [TwinRow]) -> Bool {
   @from == 0 and @to == span(rows) / 10 and any tenth in rows { @counts_up_to(tenth, rows) }
 }
 
-spec fn Growth.is_late_in(self, rows: [Row]) -> Bool {
+spec fn Growth.is_late_in(self, rows: [TwinRow]) -> Bool {
   @from == span(rows) / 10 and rows.last() is some(last) and @counts_up_to(last, rows)
 }
 
 // Whether this counts the whole doublings from one of the rows to `later`.
-spec fn Growth.counts_up_to(self, later: Row, rows: [Row]) -> Bool {
+spec fn Growth.counts_up_to(self, later: TwinRow, rows: [TwinRow]) -> Bool {
   @to == later.step and any earlier in rows {
     earlier.step == @from
       and later.separation.has_doubled(@doublings, earlier.separation)

@@ -1,8 +1,8 @@
 import ./helpers { distance, number }
 import ./study { lone_star }
 
-fn row_at(step: Size, separation: Str, rounding: Str = "0", energy: Str = "0") -> Row {
-  Row {
+fn row_at(step: Size, separation: Str, rounding: Str = "0", energy: Str = "0") -> TwinRow {
+  TwinRow {
     step,
     separation: distance(separation),
     rounding: distance(rounding),
@@ -11,7 +11,7 @@ fn row_at(step: Size, separation: Str, rounding: Str = "0", energy: Str = "0") -
 }
 
 test "ten doublings after a tenth of the span are unstable, and anything less isn't" {
-  rows: List<Row> = [row_at(0, "1e-3"), row_at(2, "3"), row_at(5, "100")]
+  rows: List<TwinRow> = [row_at(0, "1e-3"), row_at(2, "3"), row_at(5, "100")]
   expect Verdict.of(rows + [row_at(29, "3072")])
     == :unstable(Growth { doublings: 10, from: 2, to: 29 })
   expect Verdict.of(rows + [row_at(29, "3071.999")])

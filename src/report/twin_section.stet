@@ -1,5 +1,5 @@
 // The section that --nudge adds: the twin's table, the verdict and any estimate of bits.
-import ../experiment { Experiment, Row }
+import ../experiment { Experiment, TwinRow }
 import ../study { Plan, Study }
 import ../verdict { Growth, Verdict, grows_early, grows_late, has_small_rounding, keeps_energy }
 import ./wording { overflow, right_aligned }
@@ -22,7 +22,7 @@ pub fn render(study: Study, experiment: Experiment) -> Text {
   "The reference against its nudged twin:\n{findings}"
 }
 
-fn twin_table(plan: Plan, rows: [Row]) -> Text {
+fn twin_table(plan: Plan, rows: [TwinRow]) -> Text {
   var cells: List<List<Text>> = [["step", "t", "separation", "rounding", "energy change"]]
   for row in rows {
     cells.push([
@@ -37,7 +37,7 @@ fn twin_table(plan: Plan, rows: [Row]) -> Text {
   right_aligned(cells)
 }
 
-fn conclusion(study: Study, rows: [Row]) -> Text {
+fn conclusion(study: Study, rows: [TwinRow]) -> Text {
   // There's an answer only when every row can be trusted. Otherwise there's just a reason.
   claim if not has_small_rounding(rows) {
     result == "Undecided: rounding is too close to the separation. Add a finer precision.\n"
