@@ -34,8 +34,6 @@ pub type Experiment {
     @twins.step == @span and @rows.map(row => row.step) == row_steps(@span)
   }
 
-const row_intervals = 10
-
 pub fn Experiment.conduct(study: Study, nudge: Fraction) -> Experiment {
   claim result.twins.reference.solves(study.plan.stars, study.plan)
   claim every row in result.rows { row.is_true_of(result.twins, study.plan) }
@@ -111,11 +109,14 @@ spec fn has_moved(after: Fraction, before: Fraction, top: Int, bottom: Int) -> B
     and after.bottom() == before.bottom() * bottom
 }
 
+// There's a row at each whole number of tenths of the span, from 0 to 10.
+pub fn row_step(span: Size, tenths: Size) -> Size { tenths * span / 10 }
+
 fn row_steps(span: Size) -> List<Size> {
   claim result.is_sorted() and result.last() == span
   claim every k in 0..11 { result.has(k * span / 10) }
 
-  var steps = List.filled_by(row_intervals + 1, k => Size(k * span / row_intervals))
+  var steps = List.filled_by(11, tenths => row_step(span, tenths))
   steps.dedup()
   steps
 }

@@ -1,7 +1,7 @@
 // What the rows of an experiment say about the cluster.
 import ./comparison { has_strayed }
 import ./energy
-import ./experiment { TwinRow }
+import ./experiment { TwinRow, row_step }
 import ./fraction { Fraction }
 import ./study { Study }
 
@@ -37,7 +37,7 @@ pub fn Verdict.of(rows: [TwinRow]) -> Verdict {
 
   last = rows[rows.size - 1]
   start = rows.first_where(row => row.step == 0) else panic("there's a row at step 0")
-  tenth = rows.first_where(row => row.step == last.step / 10)
+  tenth = rows.first_where(row => row.step == row_step(span: last.step, tenths: 1))
     else panic("there's a row at a tenth of the span")
   late = Growth.between(tenth, last)
   if late.doublings >= unstable_doublings { return :unstable(late) }
