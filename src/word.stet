@@ -34,17 +34,7 @@ pub spec fn Word.overflows_sum(self, vector: Vector, change: Vector) -> Bool {
 pub fn Word.holds(self, vector: Vector) -> Bool {
   claim result == @in_range(vector)
 
-  bits = @integer_bits + @fraction_bits
-  fits(vector.x, bits) and fits(vector.y, bits) and fits(vector.z, bits)
-}
-
-fn fits(n: big.Integer, bits: Size) -> Bool {
-  claim result == (-power(2, bits) < n.value() < power(2, bits))
-
-  length = n.magnitude.bit_length()
-  proof big.power_of_two_is_monotonic(min(length, bits), bits)
-  proof big.power_of_two_is_monotonic(bits, max(length - 1, bits))
-  length <= bits
+  vector.bit_length() <= @integer_bits + @fraction_bits
 }
 
 test "a word's range ends at the same size in every direction" {
