@@ -18,7 +18,6 @@ pub fn DepartureSearch.conduct(
   proved require run.last_step() == 0
   claim result.run.continues(old run) and result.has_followed(finished, tolerance)
 
-  // A run doesn't store its past, so the finished one's states are worked out again.
   var state = finished.start
   loop {
     invariant run.continues(old run) and run.last_step() <= finished.steps
@@ -32,7 +31,8 @@ pub fn DepartureSearch.conduct(
 
     run.advance()
     if run.overflow is not none { break }
-    state = finished.leapfrog.step(state, :forward) catch _ { panic("a step couldn't be repeated") }
+    (_, next) = finished.leapfrog.replay_step(state)
+    state = next
   }
 
   DepartureSearch { run, departure: none }

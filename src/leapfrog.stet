@@ -126,12 +126,30 @@ pub fn Leapfrog.step(self, state: State, direction: Direction) -> State {
     if direction is :forward and @steps_to(state, after) { succeeds and result == after }
   }
 
-  drifted = @half_drift(state, direction)
-  kicked = @kick(drifted, direction)
-  @half_drift(kicked, direction)
+  @finish_step(@half_drift(state, direction), direction)
 }
 
-pub fn Leapfrog.half_drift(self, state: State, direction: Direction) -> State {
+// A run doesn't store its past, so this works out again a step that it took from `state`. It
+// returns the states halfway through that step and after it.
+pub fn Leapfrog.replay_step(self, state: State) -> (State, State) {
+  claim every after: State {
+    if @steps_to(state, after) { @drifts_to(state, result.0) and result.1 == after }
+  }
+
+  {
+    halfway = @half_drift(state, :forward)
+    next = @finish_step(halfway, :forward)
+    (halfway, next)
+  } catch _ {
+    panic("a step couldn't be repeated")
+  }
+}
+
+fn Leapfrog.finish_step(self, halfway: State, direction: Direction) -> State {
+  @half_drift(@kick(halfway, direction), direction)
+}
+
+fn Leapfrog.half_drift(self, state: State, direction: Direction) -> State {
   claim if succeeds { result.is_in_range(@word) and result.has_momentum_of(state) }
   claim if direction is :forward and state.is_in_range(@word) and succeeds {
     @drifts_to(state, result)

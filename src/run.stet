@@ -196,7 +196,6 @@ pub fn Run.trimmed_word(self) -> Word {
   // The run would take the very same steps with these integer bits or more, and not with fewer.
   claim every bits: Bits { @repeats_with(bits, @steps) == (bits >= result.integer_bits) }
 
-  // A run doesn't store its past, so its states are worked out again.
   var state = @start, used = @start.bit_length()
   for step in 0..@steps {
     invariant state == @history[step] and used < @word().length()
@@ -205,8 +204,8 @@ pub fn Run.trimmed_word(self) -> Word {
     }
 
     // A star that turns around is furthest out halfway through a step, and can overflow there.
-    halfway = @leapfrog.half_drift(state, :forward) catch _ { panic("a step couldn't be repeated") }
-    state = @leapfrog.step(state, :forward) catch _ { panic("a step couldn't be repeated") }
+    (halfway, next) = @leapfrog.replay_step(state)
+    state = next
     used = max(used, max(halfway.bit_length(), state.bit_length()))
     prove every bits: Bits {
       @repeats_with(bits, step + 1) == (used <= bits + @word().fraction_bits)
