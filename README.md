@@ -1,14 +1,26 @@
 # starbits
 
-Simulates a small star cluster in fixed-point integers that run backward exactly. It runs several
-precisions side by side, reports when each departs from the finest and how many digits survive, and
-recommends the cheapest that stays within your tolerance.
+When a simulated star cluster goes astray, is that rounding, or a real instability? starbits helps
+you tell the two apart. It simulates a small cluster at several fixed-point precisions, in integers
+that run backward exactly. It reports when each precision departs from the finest, and recommends the
+cheapest that stays within your tolerance. It can also nudge the stars, to see whether the cluster
+itself magnifies a small change.
 
 ## Running it
-`stet build` writes the program to tmp/main.
+List your stars in a CSV file. This one, examples/pythagorean.csv, has three that start at rest:
 
+```csv
+mass,x,y,z,vx,vy,vz
+3,1,3,0,0,0,0
+4,-2,-1,0,0,0,0
+5,1,-1,0,0,0,0
+```
+
+Then build the program and run it, from this folder. The run takes a few seconds.
+
+    stet build
     tmp/main examples/pythagorean.csv --bits 16,32,48,64,128 \
-      --dt 0.001 --steps 60000 --tolerance 0.001 --softening 0.05
+      --dt 0.001 --steps 60000 --tolerance 0.001 --softening 0.05 --nudge 1e-20
 
 ```text
 3 stars, 60,000 steps of 0.001 to t = 60, tolerance 0.001
@@ -37,11 +49,29 @@ Decimal digits that survive over time:
 Each run was then taken backward, which restored every starting bit.
 
 Recommended: 64 fractional bits, with a word length of 80.
+
+The reference against its nudged twin:
+  step   t  separation  rounding  energy change
+     0   0     1.0e-20   1.9e-39              0
+ 6,000   6     2.6e-19   8.3e-35         3.8e-6
+12,000  12     3.3e-18   9.7e-34         3.0e-5
+18,000  18     5.1e-15   1.6e-30         2.9e-5
+24,000  24     1.9e-14   5.7e-30         2.9e-5
+30,000  30     1.5e-13   4.6e-29         2.8e-5
+36,000  36     1.5e-11   4.6e-27         2.9e-5
+42,000  42     3.7e-11   1.2e-26         2.9e-5
+48,000  48     6.8e-11   2.1e-26         2.9e-5
+54,000  54     5.0e-10   1.5e-25         2.6e-5
+60,000  60      1.4e-8   4.3e-24         1.6e-5
+Unstable: 35 doublings from t = 6 to t = 60.
 ```
 
-The stars come from a CSV file, or `-` for standard input, with the columns `mass,x,y,z,vx,vy,vz`.
-Other columns are ignored, and the report numbers the stars from 1.
-Numbers such as `0.1` and `6.674e-11` are read exactly.
+Here the instability is real. The nudge keeps doubling, and rounding is far too small to account for
+that. Rounding only decides how long each precision keeps up, and of these, 64 bits are the fewest that
+last the whole run. The same command on examples/binary.csv ends with "No sign of instability".
+
+The file needs those seven columns, and any others are ignored. Give `-` to read standard input.
+Numbers such as `0.1` and `6.674e-11` are read exactly, and the report numbers the stars from 1.
 
 | Option | Meaning | Default |
 |-|-|-|
@@ -57,7 +87,24 @@ Numbers such as `0.1` and `6.674e-11` are read exactly.
 
 It exits with 0 if it recommends a precision, 1 if it can't because the reference overflowed, 2 for
 bad input, and 3 if the report couldn't be written, though a closed pipe ends it quietly with 141.
-The example takes about 2 seconds, and 100 stars for 2,000 steps at six precisions about 65.
+Without a nudge, the example takes about 2 seconds, and 100 stars for 2,000 steps at six precisions
+take about 65.
+
+## What you can rely on
+These rules are proved for every input:
+- Running forward and then backward restores every starting bit.
+- The impulses between two stars are exactly equal and opposite, so total momentum never changes from
+  its rounded start.
+- The recommended precision never overflowed or left your tolerance of the reference, and every
+  cheaper one in `--bits` did one or the other.
+- A decimal place only counts as surviving if no star was ever more than half a unit in that place
+  from the reference.
+- You're only told "Unstable" or "No sign of instability" if, in every row of the twin's table,
+  rounding is under a tenth of the separation and the energy change is at most 0.01.
+
+Reading your input, printing the numbers and whether the steps amount to gravity are only tested.
+Nothing proves that the reference is close to the true motion, or that a verdict is right. The last
+section, [What's proved, and what's tested](#whats-proved-and-whats-tested), has the full lists.
 
 ## Reading the report
 - **word** is the length of a stored number: a sign, the integer bits and the fractional bits.
@@ -67,54 +114,10 @@ The example takes about 2 seconds, and 100 stars for 2,000 steps at six precisio
 
 If a cluster is really unstable, as above, every precision keeps losing digits at about the same
 rate, and more bits only put off the departure. If it's stable, the losses slow down, and they're
-just rounding. Run the same command on examples/binary.csv to see that, or add `--nudge` to be told.
+just rounding.
 
 All the runs share one `--dt`, so their errors leave out the one that the step's size causes.
 Fixed point works best in units that keep masses, lengths and speeds near 1.
-
-## Trimming the word
-With `--trim`, the "Recommended" line leaves out the integer bits that its run never used. This
-binary is otherwise given a word of 40:
-
-    tmp/main examples/binary.csv --bits 16,24,32,64 \
-      --dt 0.01 --steps 2000 --tolerance 0.001 --trim
-
-```text
-Recommended: 24 fractional bits and 1 integer bit, with a word length of 26.
-```
-
-Those are the fewest that hold each component of that run's positions and momenta, at the start and
-after every step. A position halfway through a step counts too, since it could overflow. N integer
-bits hold a size under 2^N, so 4 and −4 both need 3.
-
-The figure is only for these stars, these steps and that precision, and has no margin. A longer run
-may need more. So may another precision, even the reference, if you lower `--integer-bits` to it.
-
-Every run still uses `--integer-bits`, and the first table shows the untrimmed words. Trimming costs
-one more pass forward at the recommended precision. That adds about 10% to the time with five or six
-precisions, and up to about 50% with two.
-
-## The check run
-Errors and digits are measured against the reference, and not the true motion. If it rounds away
-whatever sets off an instability, the runs can agree and all be wrong. So when a precision cheaper
-than the reference is recommended, it's also compared with a *check run*, which has 64 more
-fractional bits than the reference, and the same integer bits. If that departs or overflows, a line
-under the recommendation gives whichever came first:
-
-```text
-A check run at 96 bits departs from it at step 1,502 (t = 15.02). Add a finer precision.
-A check run at 72 bits overflows at step 63 (t = 63): position of star 1. Add a finer precision.
-```
-
-It never changes the tables, the recommended precision, the final stars or the exit code, and it
-isn't taken backward.
-
-A still smaller detail can escape the check run too, with no warning. So make the reference much
-finer than any precision that you might use, and than the smallest detail in your stars.
-
-It costs one pass forward at its own precision, and another at the recommended one. That adds about
-40% to the time with five or six precisions, and about 80% with two. It stops as soon as it has
-something to report, and costs nothing if the reference, or nothing, is recommended.
 
 ## Is it really unstable?
 `--nudge` adds a *twin* of the reference, in which every star is moved. Star k moves by the nudge over
@@ -122,28 +125,8 @@ k, with 2/7, 3/7 and 6/7 of that along x, y and z, and goes the opposite way if 
 two runs also gets a *finer copy*, with 64 more fractional bits, to show how much of their separation
 could be rounding. These extra runs aren't taken backward.
 
-    tmp/main examples/pythagorean.csv --bits 32,128 \
-      --dt 0.001 --steps 60000 --tolerance 0.001 --softening 0.05 --nudge 1e-20
-
-This follows the recommendation. The rest of the report and the exit code stay as they were.
-
-```text
-The reference against its nudged twin:
-  step   t  separation  rounding  energy change
-     0   0     1.0e-20   1.9e-39              0
- 6,000   6     2.6e-19   8.3e-35         3.8e-6
-12,000  12     3.3e-18   9.7e-34         3.0e-5
-18,000  18     5.1e-15   1.6e-30         2.9e-5
-24,000  24     1.9e-14   5.7e-30         2.9e-5
-30,000  30     1.5e-13   4.6e-29         2.8e-5
-36,000  36     1.5e-11   4.6e-27         2.9e-5
-42,000  42     3.7e-11   1.2e-26         2.9e-5
-48,000  48     6.8e-11   2.1e-26         2.9e-5
-54,000  54     5.0e-10   1.5e-25         2.6e-5
-60,000  60      1.4e-8   4.3e-24         1.6e-5
-Unstable: 35 doublings from t = 6 to t = 60.
-The whole run may need about 63 fractional bits.
-```
+The twin's section follows the recommendation. The rest of the report and the exit code stay as they
+were.
 
 The table covers the *span*, which ends when a star of the twin is first beyond the tolerance from
 the reference, or else at the last step.
@@ -168,9 +151,15 @@ The verdict is the first of these that applies, going by exact values:
 If it's unstable, the reference is recommended and the next finest precision departed, the last line
 estimates the bits that you need: that precision's, one more, and one for each doubling that the same
 rate would bring between its departure and the last step. There's no estimate if it departed before
-the row at a tenth of the span, since the rate wasn't measured there.
+the row at a tenth of the span, since the rate wasn't measured there. With `--bits 32,128`, the first
+example ends:
 
-Its limits:
+```text
+Unstable: 35 doublings from t = 6 to t = 60.
+The whole run may need about 63 fractional bits.
+```
+
+The nudge has these limits:
 - One nudge can miss an instability. It moves the stars along one line, and the run may be too short
   for 10 doublings: even `--steps 0` can give "No sign of instability". That doesn't mean stable.
 - The order of the stars can still tip a close verdict, since it sets how far and which way each moves.
@@ -185,6 +174,50 @@ Its limits:
 It costs six passes forward over the span: two to find its end, and one for each of the four runs. If
 the span is the whole run, expect two to three times as long as without it. 100 stars for 1,000 steps
 at six precisions went from 51 seconds to 93. An earlier end costs less, in proportion.
+
+## The check run
+Errors and digits are measured against the reference, and not the true motion. If it rounds away
+whatever sets off an instability, the runs can agree and all be wrong. So when a precision cheaper
+than the reference is recommended, it's also compared with a *check run*, which has 64 more
+fractional bits than the reference, and the same integer bits. If that departs or overflows, a line
+under the recommendation gives whichever came first:
+
+```text
+A check run at 96 bits departs from it at step 1,502 (t = 15.02). Add a finer precision.
+A check run at 72 bits overflows at step 63 (t = 63): position of star 1. Add a finer precision.
+```
+
+It never changes the tables, the recommended precision, the final stars or the exit code, and it
+isn't taken backward.
+
+A still smaller detail can escape the check run too, with no warning. So make the reference much
+finer than any precision that you might use, and than the smallest detail in your stars.
+
+It costs one pass forward at its own precision, and another at the recommended one. That adds about
+40% to the time with five or six precisions, and about 80% with two. It stops as soon as it has
+something to report, and costs nothing if the reference, or nothing, is recommended.
+
+## Trimming the word
+With `--trim`, the "Recommended" line leaves out the integer bits that its run never used. This
+binary is otherwise given a word of 40:
+
+    tmp/main examples/binary.csv --bits 16,24,32,64 \
+      --dt 0.01 --steps 2000 --tolerance 0.001 --trim
+
+```text
+Recommended: 24 fractional bits and 1 integer bit, with a word length of 26.
+```
+
+Those are the fewest that hold each component of that run's positions and momenta, at the start and
+after every step. A position halfway through a step counts too, since it could overflow. N integer
+bits hold a size under 2^N, so 4 and −4 both need 3.
+
+The figure is only for these stars, these steps and that precision, and has no margin. A longer run
+may need more. So may another precision, even the reference, if you lower `--integer-bits` to it.
+
+Every run still uses `--integer-bits`, and the first table shows the untrimmed words. Trimming costs
+one more pass forward at the recommended precision. That adds about 10% to the time with five or six
+precisions, and up to about 50% with two.
 
 ## The final stars
 `--final-stars` ends the report with the reference's last positions and velocities. They show the
@@ -213,7 +246,7 @@ They compare rounded runs with each other. None says that a run is close to the 
 a cluster called "Unstable" really is.
 
 ### Proved
-The simulation:
+#### The simulation
 - Running forward and then backward restores every starting bit, and can't overflow on the way back.
 - A valid `--bits` list is accepted. Each precision in it gets a run, and no other does.
 - Every run solves the same problem. It has your masses, G and dt exactly and your ε² rounded up,
@@ -224,7 +257,7 @@ The simulation:
 - A run only overflows if the position or momentum that's named really doesn't fit, at the step
   that's named, or if the two stars are in one place, with some gravity and no softening.
 
-The recommendation:
+#### The recommendation
 - The recommended run took every step, and its positions and momenta always fitted its word.
 - A run's departure is the first step at which a star was beyond the tolerance from the reference.
   The recommended run never departed, though it may be the reference itself.
@@ -235,7 +268,7 @@ The recommendation:
 - If the recommended run departs from the check run, the report prints the first step at which it
   did. Otherwise the check run takes every step, unless it overflows.
 
-Errors and digits:
+#### Errors and digits
 - A run's worst error is exactly the largest of any star at any step that it took.
 - Each row of the table of digits over time goes by the worst error up to its step. A run has no
   digits there just when it had overflowed by then.
@@ -243,7 +276,7 @@ Errors and digits:
   half a unit in it.
 - A final velocity is allowed enough decimal places to show the last bit of its momentum, at any mass.
 
-With `--nudge`:
+#### With `--nudge`
 - It only adds its section. The rest of the printed report stays the same, and so does the choice
   between exit codes 0 and 1.
 - The twin starts from your stars with just that nudge, and each finer copy solves the same problem
@@ -261,7 +294,7 @@ With `--nudge`:
 - An estimate of bits is only worked out if the reference is recommended, and the next finest
   precision departed, but not before the growth that was measured.
 
-With `--trim`:
+#### With `--trim`
 - The trimmed word has its run's fractional bits, and is never longer than the untrimmed one. That
   run would take the very same steps in it with no overflow, and couldn't with fewer integer bits.
 - Only the printed "Recommended" line changes, and it names the same fractional bits. The choice
@@ -276,17 +309,22 @@ With `--trim`:
   stop if one didn't get there. It's proved that this skips no run and no step.
 
 ### Only tested
-- That the program finishes without crashing, and isn't held up by an energy change of exactly 0.
-- That the updates amount to gravity: against steps worked by hand and a Kepler orbit.
-- Reading the stars and the options other than `--bits`, refusing bad ones, and passing each to the
-  simulation.
-- Printing the report: its tables and which steps get a row, the word length and the trimmed integer
-  bits, the final stars, and which cause of an overflow is named when there are several.
-- Which exit code you get, the estimate's figure and its line, and every warning except the check
-  run's departure.
-- That a final velocity, as it's printed, gives back the very momentum that's stored.
-- That the rule for warning of the reference's own rounding catches a reference that's off by more
-  than the tolerance. That's only tried where gravity is too weak to magnify an error.
+- The program finishes without crashing, and isn't held up by an energy change of exactly 0.
+- The updates amount to gravity. They're compared with steps worked by hand, and with a Kepler orbit.
+- The stars and the options other than `--bits` are read and passed to the simulation, and bad ones
+  are refused.
+- The report is printed correctly. That covers its tables and which steps get a row, the word length
+  and the trimmed integer bits, the final stars, and which cause of an overflow is named when there
+  are several.
+- You get the right exit code, the right figure and line for the estimate, and the right warning. Of
+  the warnings, only the check run's departure is proved.
+- A final velocity, as it's printed, gives back the very momentum that's stored.
+- The warning of the reference's own rounding catches a reference that's off by more than the
+  tolerance. That's only tried where gravity is too weak to magnify an error.
+
+`stet prove` proves the rules, and `stet test --scripts` runs the tests. A module's tests are beside it
+in src/. Those of the whole command are in src/command/, with a file for each feature, and the scripts
+in test/ run the built program.
 
 test/model.py works out 1,020 random cases in exact fractions, and again with a nudge wherever the
 tolerance allows one. It writes its own report for each. The built program's has to match it word for
