@@ -18,6 +18,8 @@ pub fn furthest(take earlier: Distance, coarse: Run, fine: Run) -> Distance {
 
   spec extra_bits = fine.word().fraction_bits - coarse.word().fraction_bits
   spec latest = largest_gap(coarse.state.positions, fine.state.positions, extra_bits)
+
+  // The worst gap is now this step's, or the worst of the earlier ones.
   prove if coarse.steps == fine.steps {
     worst_gap_of(coarse, fine, fine.steps + 1)
       == max(worst_gap_of(coarse, fine, fine.steps), latest)

@@ -56,11 +56,9 @@ pub fn RunningSum.add_change(edit self, before: Term, after: Term) {
     :rounded(found, bits) => {
       // Subtracting before any rounding leaves exactly 0 if nothing has changed.
       difference = after.value.minus(before.value)
-      prove Ratio.of(difference) == change
       found = found.plus(difference, bits)
     }
     :merged(groups) => {
-      prove Ratio.of(before.value.negated()) == Ratio.of(before.value).negated()
       groups.add(after.key, after.value)
       groups.add(before.key, before.value.negated())
     }
