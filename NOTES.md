@@ -40,7 +40,8 @@
   other run.
 
 ### Overflows
-- Only stored values can overflow. The products and sums that lead to them are exact.
+- Only stored values can overflow, which includes a position halfway through a step. The products
+  and sums that lead to them are exact.
 - A run that overflows stays at its last good step, and is rewound from there. Its digits are shown
   as `-`.
 - If the reference overflows, all the runs end there, even those that hadn't overflowed. The first

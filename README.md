@@ -66,9 +66,10 @@ The reference against its nudged twin:
 Unstable: 35 doublings from t = 6 to t = 60.
 ```
 
-Here the instability is real. The nudge keeps doubling, and rounding is far too small to account for
-that. Rounding only decides how long each precision keeps up, and of these, 64 bits are the fewest that
-last the whole run. The same command on examples/binary.csv ends with "No sign of instability".
+Here the instability is real. A twin of the finest run, whose stars were nudged by up to 1e-20, keeps
+doubling its separation from it, and rounding is far too small to account for that. Rounding only
+decides how long each precision keeps up, and of these, 64 bits are the fewest that last the whole run.
+The same command on examples/binary.csv ends with "No sign of instability".
 
 The file needs those seven columns, and any others are ignored. Give `-` to read standard input.
 Numbers such as `0.1` and `6.674e-11` are read exactly, and the report numbers the stars from 1.
